@@ -1,0 +1,23 @@
+# Notes
+
+## Open questions
+SPEC.md is silent on these. Each says what the program does until the owner decides.
+
+- **Should it correct for real gases and heat?** It doesn't. It adds partial pressures as for ideal
+  gases at one temperature, counts 0 bar as empty, and takes air as 21% oxygen. At 200 bar and more,
+  a real mix can differ from the plan by more than the tolerance, so every fill has to be analysed.
+- **Who states the tolerance?** The blender does. It's in percentage points, is the same for oxygen
+  and helium, includes its ends, and is 0.5 unless changed.
+- **What's too much oxygen for the equipment?** More than a limit that the blender states, 40%
+  unless changed, in the cylinder's mix at any moment of a step. The pure oxygen that passes through
+  the whip and the valve in an oxygen step isn't counted, or every such step would warn.
+- **Is there a highest pressure?** The exact arithmetic needs one. It's 1,000 bar, about three times
+  what any diving cylinder holds.
+
+## Rules that must always hold
+1. I'm never asked to add less than nothing, and every pressure is a whole tenth of a bar.
+2. No step takes my cylinder above its working pressure.
+3. If I follow the plan, I end at my fill pressure, with oxygen and helium both within the tolerance.
+4. I never bleed off more than I have to, and I'm only told that a mix is out of reach if it is.
+5. I'm warned of every step in which the oxygen is above my equipment's limit.
+6. The log gets the plan that I was last shown, once, and I'm told if it couldn't be saved.
