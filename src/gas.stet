@@ -1,0 +1,55 @@
+// Pressures, percentages and mixes, and how a blender types them.
+
+// Both of these count in tenths, so a whole mix is 1,000 `units`.
+pub type Bar = Decimal(1)
+pub type Percent = Decimal(1)
+
+pub type Pressure = Bar where 0 <= it <= 1000
+pub type FillPressure = Bar where 0 < it <= 1000  // An empty cylinder has no mix to aim for.
+pub type Share = Percent where 0 <= it <= 100
+
+// Whatever isn't oxygen or helium is nitrogen.
+pub data Mix { oxygen: Share, helium: Share } where oxygen + helium <= 100
+
+pub Mix is Shown {
+  fn text(self) -> Text { "{@oxygen}/{@helium}" }
+}
+
+// The gases on the blending panel.
+pub table Gas | mix: Mix {
+  helium      | Mix { oxygen: 0, helium: 100 }
+  oxygen      | Mix { oxygen: 100, helium: 0 }
+  air         | Mix { oxygen: 21, helium: 0 }
+}
+
+pub table BadEntry | message: Str {
+  pressure         | "Enter a pressure from 0 to 1000 bar, in whole tenths, such as 82.5."
+  fill_pressure    | "Enter a pressure from 0.1 to 1000 bar, in whole tenths, such as 232."
+  share            | "Enter a percentage from 0 to 100, in whole tenths."
+  mix              | "Enter the oxygen and helium percentages, such as 18/45, or 32/0 for nitrox."
+  mix_total        | "Oxygen and helium can't add up to more than 100%."
+}
+
+pub fn parse_pressure(text: Str) -> Pressure {
+  bar = Bar.read(text.trim()) else fail BadEntry.pressure
+  Pressure.of(bar) else fail BadEntry.pressure
+}
+
+pub fn parse_fill_pressure(text: Str) -> FillPressure {
+  bar = Bar.read(text.trim()) else fail BadEntry.fill_pressure
+  FillPressure.of(bar) else fail BadEntry.fill_pressure
+}
+
+pub fn parse_share(text: Str) -> Share {
+  percent = Percent.read(text.trim()) else fail BadEntry.share
+  Share.of(percent) else fail BadEntry.share
+}
+
+// A lone number isn't taken as nitrox, since the blender may have meant to give the helium next.
+pub fn parse_mix(text: Str) -> Mix {
+  (oxygen_text, some(helium_text)) = text.cut('/') else fail BadEntry.mix
+  oxygen = parse_share(oxygen_text)
+  helium = parse_share(helium_text)
+  if oxygen + helium > 100 { fail BadEntry.mix_total }
+  Mix { oxygen, helium }
+}
