@@ -21,3 +21,8 @@ SPEC.md is silent on these. Each says what the program does until the owner deci
 4. I never bleed off more than I have to, and I'm only told that a mix is out of reach if it is.
 5. I'm warned of every step in which the oxygen is above my equipment's limit.
 6. The log gets the plan that I was last shown, once, and I'm told if it couldn't be saved.
+
+## Other rules
+- The smallest bleed-down uses all of the tolerance, so its mix is usually at the edge. It may add a
+  little helium to nitrox, if that thins the oxygen enough to bleed less.
+- Of the plans that bleed the least, the closest in helium is chosen, and then the closest in oxygen.

@@ -1,0 +1,98 @@
+// Finds how much of the old gas to keep, and how much of each gas to add.
+//
+// The search is exact, so that "within the tolerance" and "smallest" don't depend on rounding.
+// Its pressures are in tenths of a bar, and an amount of one gas is such a pressure times that
+// gas's share in tenths of a percent.
+import ./gas { Bar, Pressure }
+import ./job { Job }
+
+const pure = 1000
+const oxygen_in_air = 210
+
+pub data Recipe { kept: Pressure, helium: Pressure, oxygen: Pressure, air: Pressure }
+
+// Whether keeping and adding these pressures, in tenths of a bar, gives the fill that's wanted.
+pub spec fn reaches(job: Job, kept: Int, helium: Int, oxygen: Int, air: Int) -> Bool {
+  total = kept + helium + oxygen + air
+  all_oxygen = kept * job.mix.oxygen.units + oxygen * 1000 + air * 210
+  all_helium = kept * job.mix.helium.units + helium * 1000
+  allowed = job.fill_pressure.units * job.tolerance.units
+
+  0 <= kept <= job.pressure.units
+    and helium >= 0
+    and oxygen >= 0
+    and air >= 0
+    and total == job.fill_pressure.units
+    and -allowed <= all_oxygen - job.fill_pressure.units * job.target.oxygen.units <= allowed
+    and -allowed <= all_helium - job.fill_pressure.units * job.target.helium.units <= allowed
+}
+
+pub spec fn Recipe.is_right_for(self, job: Job) -> Bool {
+  reaches(job, @kept.units, @helium.units, @oxygen.units, @air.units)
+}
+
+// Returns the recipe that keeps the most of the old gas, or none if the target is out of reach.
+pub fn find_recipe(job: Job) -> Recipe? {
+  claim if result is some(recipe) { recipe.is_right_for(job) }
+  claim every kept: Int, helium: Int, oxygen: Int, air: Int {
+    if reaches(job, kept, helium, oxygen, air) {
+      result is some(recipe) and kept <= recipe.kept.units
+    }
+  }
+
+  // Bisection won't do. With a tight tolerance, a pressure can work where the one below it doesn't.
+  most = min(job.pressure.units, job.fill_pressure.units)
+  for kept in reverse 0..most + 1 {
+    if closest_recipe(job, kept) is some(recipe) { return recipe }
+  }
+
+  none
+}
+
+// Of the recipes that keep `kept` and are within the tolerance, returns the closest in helium, and
+// then in oxygen. Helium comes first so that none goes into nitrox just to trim the oxygen.
+fn closest_recipe(job: Job, kept: Int) -> Recipe? {
+  require 0 <= kept <= job.pressure.units, kept <= job.fill_pressure.units
+
+  claim if result is some(recipe) { recipe.is_right_for(job) and recipe.kept.units == kept }
+  claim every helium: Int, oxygen: Int, air: Int {
+    if reaches(job, kept, helium, oxygen, air) { result is not none }
+  }
+
+  fill = job.fill_pressure.units
+  room = fill - kept
+  slack = fill * job.tolerance.units
+  helium_needed = fill * job.target.helium.units - kept * job.mix.helium.units
+  oxygen_needed = fill * job.target.oxygen.units - kept * job.mix.oxygen.units
+  least_helium = max((helium_needed - slack).ceil_div(pure), 0)
+  most_helium = min((helium_needed + slack).floor_div(pure), room)
+
+  var best: Recipe? = none, best_miss = (0, 0)
+  for helium in least_helium..most_helium + 1 {
+    oxygen = closest_oxygen(oxygen_needed, room - helium)
+    air = room - helium - oxygen
+    oxygen_miss = oxygen * pure + air * oxygen_in_air - oxygen_needed
+    if oxygen_miss.abs() > slack { continue }
+
+    miss = ((helium * pure - helium_needed).abs(), oxygen_miss.abs())
+    if best is none or miss < best_miss {
+      best_miss = miss
+      best = Recipe {
+        kept: Bar.units(kept),
+        helium: Bar.units(helium),
+        oxygen: Bar.units(oxygen),
+        air: Bar.units(air),
+      }
+    }
+  }
+
+  best
+}
+
+// Returns how much of `room` to fill with oxygen, and not air, to come closest to `needed`.
+fn closest_oxygen(needed: Int, room: Int) -> Int {
+  require room >= 0
+
+  gain = pure - oxygen_in_air
+  (needed - room * oxygen_in_air + gain / 2).floor_div(gain).clamp(0, room)
+}
