@@ -3,13 +3,21 @@
 // The search is exact, so that "within the tolerance" and "smallest" don't depend on rounding.
 // Its pressures are in tenths of a bar, and an amount of one gas is such a pressure times that
 // gas's share in tenths of a percent.
-import ./gas { Bar, Pressure }
+import ./gas { Bar, Gas, Pressure }
 import ./job { Job }
 
 const pure = 1000
 const oxygen_in_air = 210
 
 pub data Recipe { kept: Pressure, helium: Pressure, oxygen: Pressure, air: Pressure }
+
+pub fn Recipe.amount(self, gas: Gas) -> Pressure {
+  match gas {
+    :helium => @helium
+    :oxygen => @oxygen
+    :air => @air
+  }
+}
 
 // Whether keeping and adding these pressures, in tenths of a bar, gives the fill that's wanted.
 pub spec fn reaches(job: Job, kept: Int, helium: Int, oxygen: Int, air: Int) -> Bool {

@@ -1,0 +1,66 @@
+// Lays a recipe out as steps, in the blender's order.
+import ./gas { Gas, Pressure }
+import ./job { Job }
+import ./recipe { Recipe, find_recipe, reaches }
+
+// A step that has nothing to add ends where it starts.
+pub data Step { gas: Gas, from: Pressure, to: Pressure }
+
+// The cylinder is bled down to `kept`, if it holds more, and then the steps are made in turn.
+pub data Plan { job: Job, kept: Pressure, steps: [Step; 3] }
+
+pub type NoPlan = above_working_pressure | out_of_reach
+
+pub fn Plan.bleed(self) -> Pressure { @job.pressure - @kept }
+
+// How much of a gas goes in, in tenths of a bar, for someone who follows the steps.
+spec fn Plan.tenths_of(self, gas: Gas) -> Int {
+  @steps.sum(step => if step.gas == gas { step.to.units - step.from.units } else { 0 })
+}
+
+pub fn make_plan(job: Job) -> Plan {
+  // The steps follow on from each other in the chosen order, and end at the fill pressure.
+  claim if succeeds {
+    [first, second, third] = result.steps
+    result.job == job
+      and (first.gas, second.gas, third.gas) == (job.order.first, job.order.second, job.order.third)
+      and first.from == result.kept
+      and second.from == first.to
+      and third.from == second.to
+      and third.to == job.fill_pressure
+  }
+
+  // No addition is negative, and no step goes above the working pressure.
+  claim if succeeds {
+    every step in result.steps { result.kept <= step.from <= step.to <= job.working_pressure }
+  }
+
+  // Following the steps gives the target, within the tolerance.
+  claim if succeeds {
+    reaches(
+      job,
+      result.kept.units,
+      result.tenths_of(:helium),
+      result.tenths_of(:oxygen),
+      result.tenths_of(:air),
+    )
+  }
+
+  // If there's any safe way to reach the target, there's a plan, and it bleeds no more.
+  claim every kept: Int, helium: Int, oxygen: Int, air: Int {
+    if job.fill_pressure <= job.working_pressure and reaches(job, kept, helium, oxygen, air) {
+      succeeds and kept <= result.kept.units
+    }
+  }
+
+  if job.fill_pressure > job.working_pressure { fail NoPlan.above_working_pressure }
+  recipe = find_recipe(job) else fail NoPlan.out_of_reach
+  first = next_step(recipe, job.order.first, recipe.kept)
+  second = next_step(recipe, job.order.second, first.to)
+  third = next_step(recipe, job.order.third, second.to)
+  Plan { job, kept: recipe.kept, steps: [first, second, third] }
+}
+
+fn next_step(recipe: Recipe, gas: Gas, from: Pressure) -> Step {
+  Step { gas, from, to: from + recipe.amount(gas) }
+}

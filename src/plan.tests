@@ -1,0 +1,40 @@
+import ./job { Order }
+import ./samples { top_up }
+
+test "the steps give the pressures to reach, in the chosen order" {
+  job = top_up(80, "21/35", "18/45", 232)
+  expect make_plan(job).steps == [
+    Step { gas: :helium, from: 80, to: 156.4 },
+    Step { gas: :oxygen, from: 156.4, to: 167.9 },
+    Step { gas: :air, from: 167.9, to: 232 },
+  ]
+  expect make_plan(Job { ..job, order: :oxygen_air_helium }).steps == [
+    Step { gas: :oxygen, from: 80, to: 91.5 },
+    Step { gas: :air, from: 91.5, to: 155.6 },
+    Step { gas: :helium, from: 155.6, to: 232 },
+  ]
+}
+
+test "an order's name gives its gases" {
+  order = each(Order.all)
+  expect "{order}" == order.name.replace("_", ", ")
+}
+
+test "the steps start from the bleed-down" {
+  plan = make_plan(top_up(150, "10/70", "21/35", 200))
+  expect plan.bleed() == 48.6
+  expect plan.steps[0].from == 101.4
+}
+
+test "a fill above the working pressure is refused" {
+  job = Job { ..top_up(80, "21/35", "18/45", 232.1), working_pressure: 232 }
+  expect make_plan(job) fails :above_working_pressure
+}
+
+test "an overfilled cylinder is bled down" {
+  expect make_plan(top_up(250, "21/35", "21/35", 232)).bleed() == 18
+}
+
+test "a mix that's out of reach has no plan" {
+  expect make_plan(top_up(0, "21/0", "10/0", 200)) fails :out_of_reach
+}
