@@ -1,5 +1,5 @@
 // Lays a recipe out as steps, in the blender's order.
-import ./gas { Gas, Pressure }
+import ./gas { Bar, Gas, Pressure }
 import ./job { Job }
 import ./recipe { Recipe, find_recipe, reaches }
 
@@ -7,9 +7,17 @@ import ./recipe { Recipe, find_recipe, reaches }
 pub data Step { gas: Gas, from: Pressure, to: Pressure }
 
 // The cylinder is bled down to `kept`, if it holds more, and then the steps are made in turn.
-pub data Plan { job: Job, kept: Pressure, steps: [Step; 3] }
+pub type Plan { pub readonly job: Job, pub readonly kept: Pressure, pub readonly steps: [Step; 3] }
+  // Each step starts where the one before it ended, and no addition is negative.
+  claim @kept <= @job.pressure
+  claim @kept == @steps[0].from
+    and @steps[0].to == @steps[1].from
+    and @steps[1].to == @steps[2].from
+  claim every step in @steps { step.from <= step.to }
 
 pub type NoPlan = above_working_pressure | out_of_reach
+
+pub fn Step.added(self) -> Bar { @to - @from }
 
 pub fn Plan.bleed(self) -> Pressure { @job.pressure - @kept }
 
@@ -19,7 +27,7 @@ spec fn Plan.tenths_of(self, gas: Gas) -> Int {
 }
 
 pub fn make_plan(job: Job) -> Plan {
-  // The steps follow on from each other in the chosen order, and end at the fill pressure.
+  // The steps are in the chosen order, and end at the fill pressure.
   claim if succeeds {
     [first, second, third] = result.steps
     result.job == job
@@ -30,9 +38,9 @@ pub fn make_plan(job: Job) -> Plan {
       and third.to == job.fill_pressure
   }
 
-  // No addition is negative, and no step goes above the working pressure.
+  // No step goes above the working pressure.
   claim if succeeds {
-    every step in result.steps { result.kept <= step.from <= step.to <= job.working_pressure }
+    every step in result.steps { step.to <= job.working_pressure }
   }
 
   // Following the steps gives the target, within the tolerance.

@@ -1,0 +1,75 @@
+// Finds the steps in which the cylinder's mix has more oxygen than the equipment may take.
+//
+// As in recipe.stet, an amount of oxygen is tenths of a bar times tenths of a percent.
+import ./plan { Plan, Step }
+
+pub type StepIndex = Int where 0 <= it < 3
+
+// How much of a step's gas has gone in when the gauge shows `gauge` tenths of a bar.
+spec fn added_by(step: Step, gauge: Int) -> Int {
+  min(max(gauge, step.from.units), step.to.units) - step.from.units
+}
+
+// The oxygen in the cylinder as the gauge passes `gauge` on the way up.
+spec fn oxygen_at(plan: Plan, gauge: Int) -> Int {
+  plan.kept.units * plan.job.mix.oxygen.units
+    + plan.steps.sum(step => added_by(step, gauge) * step.gas.mix.oxygen.units)
+}
+
+spec fn is_too_rich_at(plan: Plan, gauge: Int) -> Bool {
+  oxygen_at(plan, gauge) > gauge * plan.job.oxygen_limit.units
+}
+
+pub fn is_step_too_rich(plan: Plan, index: StepIndex) -> Bool {
+  // A step that adds gas is reported exactly when it's too rich at some reading of the gauge.
+  spec from = plan.steps[index].from.units
+  spec to = plan.steps[index].to.units
+  claim result == (from < to and any gauge in from..=to { is_too_rich_at(plan, gauge) })
+
+  step = plan.steps[index]
+  if step.added() == 0 { return false }
+
+  limit = plan.job.oxygen_limit.units
+  starts_too_rich = oxygen_after(plan, index) > step.from.units * limit
+  ends_too_rich = oxygen_after(plan, index + 1) > step.to.units * limit
+  prove starts_too_rich == is_too_rich_at(plan, from)
+  prove ends_too_rich == is_too_rich_at(plan, to)
+  prove every gauge in from..=to {
+    if is_too_rich_at(plan, gauge) { is_too_rich_at(plan, from) or is_too_rich_at(plan, to) }
+  } by {
+    richest_at_an_end(plan, index, gauge)
+  }
+
+  starts_too_rich or ends_too_rich
+}
+
+// The mix moves steadily toward the gas that's being added, so only a step's ends need testing.
+proof fn richest_at_an_end(plan: Plan, index: StepIndex, gauge: Int) {
+  spec step = plan.steps[index]
+  spec from = step.from.units
+  spec to = step.to.units
+
+  require from <= gauge <= to
+
+  claim if is_too_rich_at(plan, gauge) { is_too_rich_at(plan, from) or is_too_rich_at(plan, to) }
+
+  spec share = step.gas.mix.oxygen.units
+  prove oxygen_at(plan, gauge) == oxygen_at(plan, from) + (gauge - from) * share by { cases index }
+  prove oxygen_at(plan, to) == oxygen_at(plan, from) + (to - from) * share by { cases index }
+}
+
+// Bleeding doesn't change the mix, but it does send the old gas through the equipment.
+pub fn is_bleed_too_rich(plan: Plan) -> Bool {
+  plan.bleed() > 0 and plan.job.mix.oxygen > plan.job.oxygen_limit
+}
+
+fn oxygen_after(plan: Plan, step_count: Int) -> Int {
+  require 0 <= step_count <= 3
+  claim result == oxygen_at(
+    plan,
+    if step_count == 0 { plan.kept.units } else { plan.steps[step_count - 1].to.units },
+  )
+
+  plan.kept.units * plan.job.mix.oxygen.units
+    + plan.steps[..step_count].sum(step => step.added().units * step.gas.mix.oxygen.units)
+}
