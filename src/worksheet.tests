@@ -1,0 +1,51 @@
+import ./plan { make_plan }
+import ./samples { top_up }
+
+test "each step gives the pressure to reach, and the mix that it leaves" {
+  expect describe_steps(make_plan(top_up(80, "21/35", "18/45", 232))) == [
+    "1. Add helium to 156.4 bar (+76.4), giving 10.7/66.8",
+    "2. Add oxygen to 167.9 bar (+11.5), giving 16.9/62.2",
+    "3. Add air to 232.0 bar (+64.1), giving 18.0/45.0",
+    "Result: 232.0 bar of 18.0/45.0. Analyse it before use.",
+  ]
+}
+
+test "a bleed-down is the first step, and a warning follows its own step" {
+  plan = make_plan(top_up(150, "50/0", "32/0", 200))
+  expect describe_bleed(plan) == [
+    "The target can't be reached from what's in the cylinder.",
+    "The smallest bleed-down is 70.0 bar, from 150.0 to 80.0 bar.",
+    "WARNING: oxygen is above the equipment's 40.0% limit in the gas to be bled.",
+  ]
+  expect describe_steps(plan) == [
+    "1. Bleed down to 80.0 bar (-70.0)",
+    "   WARNING: oxygen is above the equipment's 40.0% limit in step 1.",
+    "2. Add helium to 81.0 bar (+1.0), giving 49.4/1.2",
+    "   WARNING: oxygen is above the equipment's 40.0% limit in step 2.",
+    "3. Add air to 200.0 bar (+119.0), giving 32.5/0.5",
+    "   WARNING: oxygen is above the equipment's 40.0% limit in step 3.",
+    "Result: 200.0 bar of 32.5/0.5. Analyse it before use.",
+  ]
+}
+
+test "an empty cylinder's first gas may be left out" {
+  expect describe_steps(make_plan(top_up(0, "10/70", "21/0", 200))) == [
+    "1. Add air to 200.0 bar (+200.0), giving 21.0/0.0",
+    "Result: 200.0 bar of 21.0/0.0. Analyse it before use.",
+  ]
+}
+
+test "a cylinder that's already right has no steps" {
+  expect describe_steps(make_plan(top_up(200, "21/35", "21/35", 200)))
+    == ["There's nothing to add.", "Result: 200.0 bar of 21.0/35.0. Analyse it before use."]
+}
+
+test "the mix that's shown is within the tolerance" (job: Job) {
+  plan = make_plan(Job { ..job, working_pressure: job.fill_pressure }) catch :out_of_reach {
+    return
+  }
+
+  mix = final_mix(plan)
+  expect (mix.oxygen - job.target.oxygen).abs() <= job.tolerance
+  expect (mix.helium - job.target.helium).abs() <= job.tolerance
+}
