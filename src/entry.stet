@@ -1,0 +1,48 @@
+// Steps the blender through a job's figures.
+import ./dialog { Dialog }
+import ./gas { BadEntry, parse_fill_pressure, parse_mix, parse_pressure, parse_share }
+import ./job { Job, Order, usual_oxygen_limit, usual_tolerance }
+
+pub table Figure | question: Str {
+  pressure       | "Cylinder pressure now (bar)"
+  mix            | "Measured mix (oxygen/helium %)"
+  working        | "Working pressure (bar)"
+  target         | "Target mix (oxygen/helium %)"
+  fill           | "Fill pressure (bar)"
+  tolerance      | "Tolerance (percentage points)"
+  limit          | "Equipment's oxygen limit (%)"
+}
+
+pub fn enter_job(edit dialog: Dialog) -> Job {
+  pressure = ask_for(edit dialog, :pressure, none, parse_pressure)
+  mix = ask_for(edit dialog, :mix, none, parse_mix)
+  working_pressure = ask_for(edit dialog, :working, none, parse_fill_pressure)
+  target = ask_for(edit dialog, :target, none, parse_mix)
+  fill_pressure = ask_for(edit dialog, :fill, "{working_pressure}", parse_fill_pressure)
+  tolerance = ask_for(edit dialog, :tolerance, "{usual_tolerance}", parse_share)
+  oxygen_limit = ask_for(edit dialog, :limit, "{usual_oxygen_limit}", parse_share)
+  order = choose_order(edit dialog, :helium_oxygen_air)
+  Job { pressure, mix, working_pressure, target, fill_pressure, tolerance, oxygen_limit, order }
+}
+
+pub fn choose_order(edit dialog: Dialog, current: Order) -> Order {
+  Order.all[dialog.choose("Fill order", Order.all.map(order => "{order}"), Int(current))]
+}
+
+// Asks until `parse` accepts the answer. An empty answer stands for the default, if there is one.
+fn ask_for<T: Plain>(
+  edit dialog: Dialog,
+  figure: Figure,
+  default: Text?,
+  parse: fn(Str) -> T fails BadEntry,
+) -> T {
+  hint = if default is some(value) { " [{value}]" } else { "" }
+  loop {
+    var answer = dialog.ask("{figure.question}{hint}:")
+    if answer.is_empty() and default is some(value) { answer = value }
+    return parse(answer) catch problem {
+      Console.print(problem.message)
+      continue
+    }
+  }
+}

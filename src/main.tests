@@ -1,0 +1,100 @@
+// These tests run the real main on a simulated machine.
+import server/scenarios { CommandResult, run_command }
+
+// The answers that enter a job, with every default taken.
+const top_up = "80\n21/35\n232\n18/45\n\n\n\n\n"
+const needs_bleed = "150\n10/70\n200\n21/35\n\n\n\n\n"
+
+fn with_tool(scene: fn()) { scenarios.run(main, autostart: false, scene) }
+
+// Returns what a session prints, which has to end well.
+fn output_for(input: [u8]) -> Text {
+  finished = run_command("", input)
+  expect (finished.exit_code, finished.stderr) == (0, "")
+  finished.stdout
+}
+
+test "a whole session" with scenarios {
+  expected = """
+    Trimix top-up console. Enter by itself takes the value in [brackets].
+    Cylinder pressure now (bar):
+    Measured mix (oxygen/helium %):
+    Working pressure (bar):
+    Target mix (oxygen/helium %):
+    Fill pressure (bar) [232.0]:
+    Tolerance (percentage points) [0.5]:
+    Equipment's oxygen limit (%) [40.0]:
+      1) helium, oxygen, air
+      2) oxygen, helium, air
+      3) helium, air, oxygen
+      4) oxygen, air, helium
+      5) air, helium, oxygen
+      6) air, oxygen, helium
+    Fill order [1]:
+
+    Cylinder: 80.0 bar of 21.0/35.0, working pressure 232.0 bar
+    Target:   232.0 bar of 18.0/45.0, tolerance 0.5
+    Order:    helium, oxygen, air, with an oxygen limit of 40.0%
+
+    1. Add helium to 156.4 bar (+76.4), giving 10.7/66.8
+    2. Add oxygen to 167.9 bar (+11.5), giving 16.9/62.2
+    3. Add air to 232.0 bar (+64.1), giving 18.0/45.0
+    Result: 232.0 bar of 18.0/45.0. Analyse it before use.
+
+    """
+  with_tool(() => { expect output_for(top_up) == expected })
+}
+
+test "each default can be overridden" with scenarios {
+  with_tool(() => {
+    output = output_for("0\r\n21/0\r\n232\r\n21/35\r\n200\r\n1\r\n50\r\n2")
+    expect output.contains("Target:   200.0 bar of 21.0/35.0, tolerance 1.0\n")
+    expect output.contains(
+      "1. Add oxygen to 18.6 bar (+18.6), giving 100.0/0.0\n"
+        + "   WARNING: oxygen is above the equipment's 50.0% limit in step 1.\n"
+    )
+  })
+}
+
+test "a bad answer is asked for again" with scenarios {
+  with_tool(() => {
+    output = output_for(concat([[0xff], "\n\n80\n21\n21/35\n232\n18/45\n\n\n\n0\n7\n1\n"]))
+    expect output.count("Enter a pressure from 0 to 1000 bar") == 2
+    expect output.count("Enter the oxygen and helium percentages") == 1
+    expect output.count("Enter a number from 1 to 6.") == 2
+    expect output.contains("3. Add air to 232.0 bar (+64.1)")
+  })
+}
+
+test "the steps that follow a bleed-down are only shown once it's confirmed" with scenarios {
+  with_tool(() => {
+    accepted = output_for("{needs_bleed}\nY\n")
+    expect accepted.contains(
+      "The smallest bleed-down is 48.6 bar, from 150.0 to 101.4 bar.\n"
+        + "Bleed down to 101.4 bar? [y/n]\nEnter y or n.\nBleed down to 101.4 bar? [y/n]\n"
+        + "1. Bleed down to 101.4 bar (-48.6)\n"
+    )
+
+    declined = output_for("{needs_bleed}no\n")
+    expect declined.contains("No plan: the bleed-down was declined.")
+    expect not declined.contains("Add ")
+  })
+}
+
+test "a job that has no plan says why" with scenarios {
+  with_tool(() => {
+    expect output_for("80\n21/35\n232\n18/45\n240\n\n\n\n")
+      .contains("No plan: 240.0 bar is above the working pressure of 232.0 bar.")
+    expect output_for("80\n21/35\n232\n10/0\n\n\n\n\n")
+      .contains("No plan: helium, oxygen and air can't make 10.0/0.0, however much is bled off.")
+  })
+}
+
+test "input that ends at a question is a failure" with scenarios {
+  input = each("", "80\n21/35\n", needs_bleed)
+  with_tool(() => {
+    finished = run_command("", input)
+    expect finished.exit_code == 1
+    expect finished.stderr == "trimix: stopped before the question was answered\n"
+  })
+}
