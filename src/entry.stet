@@ -25,6 +25,35 @@ pub fn enter_job(edit dialog: Dialog) -> Job {
   Job { pressure, mix, working_pressure, target, fill_pressure, tolerance, oxygen_limit, order }
 }
 
+pub fn Figure.value_in(self, job: Job) -> Text {
+  match self {
+    :pressure => "{job.pressure}"
+    :mix => "{job.mix}"
+    :working => "{job.working_pressure}"
+    :target => "{job.target}"
+    :fill => "{job.fill_pressure}"
+    :tolerance => "{job.tolerance}"
+    :limit => "{job.oxygen_limit}"
+  }
+}
+
+pub fn with_figure(job: Job, figure: Figure, text: Str) -> Job {
+  match figure {
+    :pressure => Job { ..job, pressure: parse_pressure(text) }
+    :mix => Job { ..job, mix: parse_mix(text) }
+    :working => Job { ..job, working_pressure: parse_fill_pressure(text) }
+    :target => Job { ..job, target: parse_mix(text) }
+    :fill => Job { ..job, fill_pressure: parse_fill_pressure(text) }
+    :tolerance => Job { ..job, tolerance: parse_share(text) }
+    :limit => Job { ..job, oxygen_limit: parse_share(text) }
+  }
+}
+
+// Asks for one figure again, and returns the job with the answer in it.
+pub fn reenter_figure(edit dialog: Dialog, job: Job, figure: Figure) -> Job {
+  ask_for(edit dialog, figure, figure.value_in(job), text => with_figure(job, figure, text))
+}
+
 pub fn choose_order(edit dialog: Dialog, current: Order) -> Order {
   Order.all[dialog.choose("Fill order", Order.all.map(order => "{order}"), Int(current))]
 }

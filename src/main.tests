@@ -41,6 +41,8 @@ test "a whole session" with scenarios {
     3. Add air to 232.0 bar (+64.1), giving 18.0/45.0
     Result: 232.0 bar of 18.0/45.0. Analyse it before use.
 
+    Command (or help):
+
     """
   with_tool(() => { expect output_for(top_up) == expected })
 }
@@ -96,5 +98,58 @@ test "input that ends at a question is a failure" with scenarios {
     finished = run_command("", input)
     expect finished.exit_code == 1
     expect finished.stderr == "trimix: stopped before the question was answered\n"
+  })
+}
+
+// Returns what's printed in answer to these lines, once the usual job has been planned.
+fn reply_to(lines: Str) -> Text {
+  output_for("{top_up}{lines}").strip_prefix(output_for(top_up)) else panic("both begin the same")
+}
+
+// Returns the last worksheet in a session's output.
+fn last_worksheet(output: Str) -> Text {
+  output.split_text("\nCylinder: ").last() else panic("a split has at least one part")
+}
+
+test "changing a figure gives the same plan as entering it that way" with scenarios {
+  (change, entered) = each(
+    ("pressure 60.5", "60.5\n21/35\n232\n18/45\n\n\n\n"),
+    ("mix 20 / 30", "80\n20/30\n232\n18/45\n\n\n\n"),
+    ("working 200", "80\n21/35\n200\n18/45\n232\n\n\n"),
+    ("TARGET 21/35", "80\n21/35\n232\n21/35\n\n\n\n"),
+    ("fill\nlots\n200", "80\n21/35\n232\n18/45\n200\n\n\n"),
+    ("fill 200\nfill\n", "80\n21/35\n232\n18/45\n200\n\n\n"),
+    ("tolerance 1", "80\n21/35\n232\n18/45\n\n1\n\n"),
+    ("limit 25", "80\n21/35\n232\n18/45\n\n\n25\n"),
+    ("order\n4\norder\n", "80\n21/35\n232\n18/45\n\n\n\n4"),
+    ("limit 25\nnew\n0\n21/0\n200\n32/0\n\n\n\n", "0\n21/0\n200\n32/0\n\n\n\n"),
+  )
+
+  with_tool(() => {
+    expect last_worksheet(reply_to("{change}\n")) == last_worksheet(output_for("{entered}\n"))
+  })
+}
+
+test "a bad change or an unknown command changes nothing" with scenarios {
+  with_tool(() => {
+    reply = reply_to("target 60/60\nfil 200\n\nplan\n")
+    expect reply.starts_with(
+      "Oxygen and helium can't add up to more than 100%. Nothing was changed."
+    )
+    expect reply.count("That isn't a command.") == 1
+    expect last_worksheet(reply) == last_worksheet(output_for(top_up))
+  })
+}
+
+test "a declined bleed-down is offered again by plan" with scenarios {
+  with_tool(() => {
+    expect output_for("{needs_bleed}n\nplan\ny\n").count("1. Bleed down to 101.4 bar") == 1
+  })
+}
+
+test "help shows the current figures, and quit reads no further" with scenarios {
+  with_tool(() => {
+    expect reply_to("help\n").contains("  target 18.0/45.0 ")
+    expect reply_to("quit\nhelp\n") == ""
   })
 }

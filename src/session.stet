@@ -1,14 +1,52 @@
 // One sitting at the console.
-import ./dialog { Dialog, say }
-import ./entry { enter_job }
+import ./command { describe_commands, parse_command }
+import ./dialog { Dialog, Unanswered, say }
+import ./entry { choose_order, enter_job, reenter_figure, with_figure }
 import ./job { Job }
 import ./plan { Plan, make_plan }
 import ./worksheet
 
+type Session { job: Job, plan: Plan? }
+  // A plan never outlives the figures that it was made for.
+  claim if @plan is some(plan) { plan.job == @job }
+
 pub fn run(edit dialog: Dialog) {
   Console.print("Trimix top-up console. Enter by itself takes the value in [brackets].")
-  job = enter_job(edit dialog)
-  _ = propose_plan(edit dialog, job)
+  var session = planned(edit dialog, enter_job(edit dialog))
+  loop {
+    Console.print("")
+    line = dialog.ask("Command (or help):") catch Unanswered(_) { return }
+    if line.is_empty() { continue }
+    command = parse_command(line) else {
+      Console.print("That isn't a command. Type help for a list.")
+      continue
+    }
+
+    job = session.job
+    match command {
+      :set(figure, text) => {
+        changed = with_figure(job, figure, text) catch problem {
+          Console.print("{problem.message} Nothing was changed.")
+          continue
+        }
+
+        session = planned(edit dialog, changed)
+      }
+      :ask(figure) => session = planned(edit dialog, reenter_figure(edit dialog, job, figure))
+      :action(:order) => {
+        order = choose_order(edit dialog, job.order)
+        session = planned(edit dialog, Job { ..job, order })
+      }
+      :action(:plan) => session = planned(edit dialog, job)
+      :action(:new) => session = planned(edit dialog, enter_job(edit dialog))
+      :action(:help) => say(describe_commands(job))
+      :action(:quit) => return
+    }
+  }
+}
+
+fn planned(edit dialog: Dialog, job: Job) -> Session {
+  Session { job, plan: propose_plan(edit dialog, job) }
 }
 
 // Shows the job's plan and returns it, unless there is none or the blender declines its bleed-down.
