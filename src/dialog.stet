@@ -1,25 +1,60 @@
-// Asks the blender questions, a whole line at a time.
+// Asks the blender questions. A terminal gets a line editor and menus, and anything else gets whole
+// lines. A question fails with Interrupted if the input ends or Ctrl-C is pressed.
 import io
+import screen_io { Interrupted, ScreenIo }
 import system
+import terminal { NoTerminal }
+import extra/prompt
 
-// The input ended before there was an answer.
-pub data Unanswered {}
+pub type Dialog { history: List<Text> }
 
-pub type Dialog {}
-
-pub fn Dialog.new() -> Dialog { Dialog {} }
+pub fn Dialog.new() -> Dialog { Dialog { history: [] } }
 
 pub fn say(lines: [Text]) {
   for line in lines { Console.print(line) }
 }
 
 // Returns the answer, without the space around it.
-pub fn Dialog.ask(edit self, question: Str) -> Text { ask_plainly(question) }
+pub fn Dialog.ask(edit self, question: Str) -> Text {
+  var input = prompt.Input.new("{question} ", @history)
+  typed =
+    on_terminal(screen => with ScreenIo = screen { input.read() }) else return ask_plainly(question)
+  :text(line) = typed else fail Interrupted {}
+  if not line.is_blank() { @history.push(line) }
+  line.trim()
+}
 
 // Returns the index of a choice. It's `current` if the blender doesn't pick another.
-pub fn Dialog.choose(edit self, question: Str, choices: [Text], current: Size) -> Size {
+pub fn choose(question: Str, choices: [Text], current: Size) -> Size {
   require current < choices.size
 
+  var menu = prompt.Menu.new(question, choices)
+  menu.set_cursor(current)
+  on_terminal(screen => with ScreenIo = screen { menu.select() else current })
+    else choose_plainly(question, choices, current)
+}
+
+// There's no default, so that a stray Enter doesn't decide.
+pub fn confirm(question: Str) -> Bool {
+  on_terminal(screen => with ScreenIo = screen { prompt.confirm(question, none) })
+    else confirm_plainly(question)
+}
+
+// Returns none, without asking, if the answers don't come from a terminal that can show a prompt.
+fn on_terminal<T: Owned>(ask: fn(terminal.PromptIo) -> T fails Interrupted) -> T? {
+  // Otherwise a prompt would turn to the terminal when piped input ran out.
+  if not Terminal.is_terminal(:input) { return none }
+
+  some(terminal.prompt(ask)) catch NoTerminal(_) { none }
+}
+
+fn ask_plainly(question: Str) -> Text {
+  Console.print(question)
+  line = io.read_stdin_line(system.no_limit) else fail Interrupted {}
+  line.utf8_lossy().trim()
+}
+
+fn choose_plainly(question: Str, choices: [Text], current: Size) -> Size {
   for index, choice in choices { Console.print("  {index + 1}) {choice}") }
   loop {
     answer = ask_plainly("{question} [{current + 1}]:")
@@ -29,8 +64,7 @@ pub fn Dialog.choose(edit self, question: Str, choices: [Text], current: Size) -
   }
 }
 
-// There's no default, so that a stray Enter doesn't decide.
-pub fn Dialog.confirm(edit self, question: Str) -> Bool {
+fn confirm_plainly(question: Str) -> Bool {
   loop {
     match ask_plainly("{question} [y/n]").lower_ascii() {
       "y" | "yes" => return true
@@ -38,10 +72,4 @@ pub fn Dialog.confirm(edit self, question: Str) -> Bool {
       else => Console.print("Enter y or n.")
     }
   }
-}
-
-fn ask_plainly(question: Str) -> Text {
-  Console.print(question)
-  line = io.read_stdin_line(system.no_limit) else fail Unanswered {}
-  line.utf8_lossy().trim()
 }

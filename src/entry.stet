@@ -1,5 +1,5 @@
 // Steps the blender through a job's figures.
-import ./dialog { Dialog }
+import ./dialog { Dialog, choose }
 import ./gas { BadEntry, parse_fill_pressure, parse_mix, parse_pressure, parse_share }
 import ./job { Job, Order, usual_oxygen_limit, usual_tolerance }
 
@@ -21,7 +21,7 @@ pub fn enter_job(edit dialog: Dialog) -> Job {
   fill_pressure = ask_for(edit dialog, :fill, "{working_pressure}", parse_fill_pressure)
   tolerance = ask_for(edit dialog, :tolerance, "{usual_tolerance}", parse_share)
   oxygen_limit = ask_for(edit dialog, :limit, "{usual_oxygen_limit}", parse_share)
-  order = choose_order(edit dialog, :helium_oxygen_air)
+  order = choose_order(:helium_oxygen_air)
   Job { pressure, mix, working_pressure, target, fill_pressure, tolerance, oxygen_limit, order }
 }
 
@@ -54,8 +54,8 @@ pub fn reenter_figure(edit dialog: Dialog, job: Job, figure: Figure) -> Job {
   ask_for(edit dialog, figure, figure.value_in(job), text => with_figure(job, figure, text))
 }
 
-pub fn choose_order(edit dialog: Dialog, current: Order) -> Order {
-  Order.all[dialog.choose("Fill order", Order.all.map(order => "{order}"), Int(current))]
+pub fn choose_order(current: Order) -> Order {
+  Order.all[choose("Fill order", Order.all.map(order => "{order}"), Int(current))]
 }
 
 // Asks until `parse` accepts the answer. An empty answer stands for the default, if there is one.

@@ -1,6 +1,7 @@
 import cli
 import io
-import ./dialog { Dialog, Unanswered }
+import screen_io { Interrupted }
+import system
 import ./session
 
 // Plans the helium, oxygen and air that top up a diving cylinder.
@@ -10,11 +11,11 @@ Options is cli.Cli
 
 fn main() -> u8 {
   _ = cli.read<Options>("trimix") catch e { return cli.report(e) }
-  var dialog = Dialog()
-  session.run(edit dialog) catch e {
+  session.run() catch e {
     return match e {
-      Unanswered(_) => io.report(1, "trimix: stopped before the question was answered")
+      Interrupted(_) => io.report(1, "trimix: stopped before the question was answered")
       io.Error(reason) => io.report(1, "trimix: {reason}")
+      system.FsError(reason) => io.report(1, "trimix: the terminal failed: {reason}")
     }
   }
 

@@ -1,5 +1,6 @@
 // These tests run the real main on a simulated machine.
-import server/scenarios { CommandResult, run_command }
+import extra/tui
+import server/scenarios { HostProcess, becomes_true, run_command, start_command }
 
 // The answers that enter a job, with every default taken.
 const top_up = "80\n21/35\n232\n18/45\n\n\n\n\n"
@@ -151,5 +152,53 @@ test "help shows the current figures, and quit reads no further" with scenarios 
   with_tool(() => {
     expect reply_to("help\n").contains("  target 18.0/45.0 ")
     expect reply_to("quit\nhelp\n") == ""
+  })
+}
+
+fn screen(console: HostProcess) -> Text {
+  var pane = tui.Pane.new(80, 60, 0)
+  _ = pane.push(console.terminal_output().bytes)
+  pane.frame(0).text()
+}
+
+// Types the keys, and waits for the screen to show the text.
+fn press(console: HostProcess, keys: Str, expected: Str) {
+  console.type_text(keys)
+  expect becomes_true(1s, () => screen(console).contains(expected))
+}
+
+test "a terminal has line editing, a menu and a confirmation" with scenarios {
+  with_tool(() => {
+    console = start_command("", has_terminal: true)
+    press(console, "159\u{7f}0\r10/70\r200\r21/35\r\r\r\r", "air, oxygen, helium")
+    press(console, "\u{1b}[B\r", "Bleed down to 101.4 bar?")
+    press(console, "y\r", "2. Add oxygen to ")
+    expect screen(console).contains("Order:    oxygen, helium, air")
+
+    // Esc leaves the order as it was.
+    press(console, "order\r", "air, oxygen, helium")
+    console.type_text("\u{1b}[B\u{1b}")
+    expect becomes_true(1s, () => screen(console).count("Order:    oxygen, helium, air") == 2)
+    press(console, "n\r", "declined")
+    console.type_text("\u{4}")
+    expect console.wait_for_exit(1s) == 0
+  })
+}
+
+test "Ctrl-C at a question stops the console" with scenarios {
+  with_tool(() => {
+    console = start_command("", has_terminal: true)
+    press(console, "80\r", "Measured mix")
+    console.type_text("\u{3}")
+    expect console.wait_for_exit(1s) == 1
+  })
+}
+
+test "a dumb terminal gets whole lines" with scenarios {
+  with_tool(() => {
+    console = start_command("TERM=dumb", has_terminal: true)
+    console.type_text("{top_up}quit\n")
+    expect console.wait_for_exit(1s) == 0
+    expect console.terminal_output().contains("  2) oxygen, helium, air")
   })
 }

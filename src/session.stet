@@ -1,6 +1,7 @@
 // One sitting at the console.
+import screen_io { Interrupted }
 import ./command { describe_commands, parse_command }
-import ./dialog { Dialog, Unanswered, say }
+import ./dialog { Dialog, confirm, say }
 import ./entry { choose_order, enter_job, reenter_figure, with_figure }
 import ./job { Job }
 import ./plan { Plan, make_plan }
@@ -10,12 +11,13 @@ type Session { job: Job, plan: Plan? }
   // A plan never outlives the figures that it was made for.
   claim if @plan is some(plan) { plan.job == @job }
 
-pub fn run(edit dialog: Dialog) {
+pub fn run() {
+  var dialog = Dialog()
   Console.print("Trimix top-up console. Enter by itself takes the value in [brackets].")
-  var session = planned(edit dialog, enter_job(edit dialog))
+  var session = planned(enter_job(edit dialog))
   loop {
     Console.print("")
-    line = dialog.ask("Command (or help):") catch Unanswered(_) { return }
+    line = dialog.ask("Command (or help):") catch Interrupted(_) { return }
     if line.is_empty() { continue }
     command = parse_command(line) else {
       Console.print("That isn't a command. Type help for a list.")
@@ -30,27 +32,22 @@ pub fn run(edit dialog: Dialog) {
           continue
         }
 
-        session = planned(edit dialog, changed)
+        session = planned(changed)
       }
-      :ask(figure) => session = planned(edit dialog, reenter_figure(edit dialog, job, figure))
-      :action(:order) => {
-        order = choose_order(edit dialog, job.order)
-        session = planned(edit dialog, Job { ..job, order })
-      }
-      :action(:plan) => session = planned(edit dialog, job)
-      :action(:new) => session = planned(edit dialog, enter_job(edit dialog))
+      :ask(figure) => session = planned(reenter_figure(edit dialog, job, figure))
+      :action(:order) => session = planned(Job { ..job, order: choose_order(job.order) })
+      :action(:plan) => session = planned(job)
+      :action(:new) => session = planned(enter_job(edit dialog))
       :action(:help) => say(describe_commands(job))
       :action(:quit) => return
     }
   }
 }
 
-fn planned(edit dialog: Dialog, job: Job) -> Session {
-  Session { job, plan: propose_plan(edit dialog, job) }
-}
+fn planned(job: Job) -> Session { Session { job, plan: propose_plan(job) } }
 
 // Shows the job's plan and returns it, unless there is none or the blender declines its bleed-down.
-fn propose_plan(edit dialog: Dialog, job: Job) -> Plan? {
+fn propose_plan(job: Job) -> Plan? {
   Console.print("")
   say(worksheet.describe_job(job))
   Console.print("")
@@ -61,7 +58,7 @@ fn propose_plan(edit dialog: Dialog, job: Job) -> Plan? {
 
   if plan.bleed() > 0 {
     say(worksheet.describe_bleed(plan))
-    if not dialog.confirm("Bleed down to {plan.kept} bar?") {
+    if not confirm("Bleed down to {plan.kept} bar?") {
       Console.print("No plan: the bleed-down was declined.")
       return none
     }
