@@ -1,0 +1,42 @@
+import system { FakeDisk }
+import ./gas { parse_mix }
+import ./job { Job }
+import ./plan { make_plan }
+import ./samples { top_up }
+
+fn fill_of(job: Job, cylinder: Str, analysed: Mix?) -> Fill {
+  Fill { plan: make_plan(job), cylinder, analysed, finished: Moment.epoch() }
+}
+
+test "the log has one header, and a row for each fill"
+    with Fs, Disk, FileInfo, FileControl = FakeDisk.new() {
+  trimix = Job { ..top_up(80, "21/35", "18/45", 230), working_pressure: 232 }
+  append("log", fill_of(Job { ..trimix, order: :oxygen_air_helium }, "Twin 12", none))
+  append("log", fill_of(top_up(150, "50/0", "32/0", 200), "=Ann, stage", parse_mix("33/0")))
+  expect io.read_text("log").lines() == [
+    "time,cylinder,working_bar,start_bar,start_mix,bled_bar,helium_bar,oxygen_bar,air_bar,order,"
+      + "fill_bar,target_mix,tolerance,planned_mix,analysed_mix,oxygen_limit,warnings",
+    `1970-01-01T00:00:00.000Z,Twin 12,232.0,80.0,21.0/35.0,0.0,75.5,11.3,63.2,"oxygen, air, helium",`
+      + "230.0,18.0/45.0,0.5,18.0/45.0,,40.0,",
+    // A name that a spreadsheet would run as a formula is marked, and its whole row is quoted.
+    `"1970-01-01T00:00:00.000Z","'=Ann, stage","200.0","150.0","50.0/0.0","70.0","1.0","0.0",`
+      + `"119.0","helium, oxygen, air","200.0","32.0/0.0","0.5","32.5/0.5","33.0/0.0","40.0",`
+      + `"oxygen above limit; analysed mix off target"`,
+  ]
+}
+
+test "an analysis is off target if either gas is outside the tolerance" {
+  job = top_up(80, "21/35", "18/45", 232)
+  expect not fill_of(job, "", parse_mix(each("17.5/45.5", "18.5/44.5"))).is_off_target()
+  expect fill_of(job, "", parse_mix(each("17.4/45", "18.6/45", "18/44.4", "18/45.6")))
+    .is_off_target()
+}
+
+test "a warning in a step or in the bleed-down is logged" {
+  job = each(top_up(0, "21/0", "50/0", 200), Job {
+    ..top_up(150, "80/0", "21/0", 200),
+    tolerance: 0,
+  })
+
+  expect warnings(fill_of(job, "", none)) == "oxygen above limit"
+}
