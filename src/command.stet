@@ -6,6 +6,7 @@ import ./job { Job }
 pub table Action | purpose: Str {
   order          | "Choose the fill order"
   plan           | "Plan again with the same figures"
+  log            | "Log this plan as a finished fill"
   new            | "Start on another cylinder"
   help           | "Show this list"
   quit           | "Leave the console"

@@ -1,6 +1,6 @@
 // Steps the blender through a job's figures.
 import ./dialog { Dialog, choose }
-import ./gas { BadEntry, parse_fill_pressure, parse_mix, parse_pressure, parse_share }
+import ./gas { BadEntry, Mix, parse_fill_pressure, parse_mix, parse_pressure, parse_share }
 import ./job { Job, Order, usual_oxygen_limit, usual_tolerance }
 
 pub table Figure | question: Str {
@@ -14,13 +14,14 @@ pub table Figure | question: Str {
 }
 
 pub fn enter_job(edit dialog: Dialog) -> Job {
-  pressure = ask_for(edit dialog, :pressure, none, parse_pressure)
-  mix = ask_for(edit dialog, :mix, none, parse_mix)
-  working_pressure = ask_for(edit dialog, :working, none, parse_fill_pressure)
-  target = ask_for(edit dialog, :target, none, parse_mix)
-  fill_pressure = ask_for(edit dialog, :fill, "{working_pressure}", parse_fill_pressure)
-  tolerance = ask_for(edit dialog, :tolerance, "{usual_tolerance}", parse_share)
-  oxygen_limit = ask_for(edit dialog, :limit, "{usual_oxygen_limit}", parse_share)
+  pressure = ask_for(edit dialog, Figure.pressure.question, none, parse_pressure)
+  mix = ask_for(edit dialog, Figure.mix.question, none, parse_mix)
+  working_pressure = ask_for(edit dialog, Figure.working.question, none, parse_fill_pressure)
+  target = ask_for(edit dialog, Figure.target.question, none, parse_mix)
+  fill_pressure =
+    ask_for(edit dialog, Figure.fill.question, "{working_pressure}", parse_fill_pressure)
+  tolerance = ask_for(edit dialog, Figure.tolerance.question, "{usual_tolerance}", parse_share)
+  oxygen_limit = ask_for(edit dialog, Figure.limit.question, "{usual_oxygen_limit}", parse_share)
   order = choose_order(:helium_oxygen_air)
   Job { pressure, mix, working_pressure, target, fill_pressure, tolerance, oxygen_limit, order }
 }
@@ -51,23 +52,33 @@ pub fn with_figure(job: Job, figure: Figure, text: Str) -> Job {
 
 // Asks for one figure again, and returns the job with the answer in it.
 pub fn reenter_figure(edit dialog: Dialog, job: Job, figure: Figure) -> Job {
-  ask_for(edit dialog, figure, figure.value_in(job), text => with_figure(job, figure, text))
+  current = figure.value_in(job)
+  ask_for(edit dialog, figure.question, current, text => with_figure(job, figure, text))
 }
 
 pub fn choose_order(current: Order) -> Order {
   Order.all[choose("Fill order", Order.all.map(order => "{order}"), Int(current))]
 }
 
+// Returns none if the fill hasn't been analysed.
+pub fn enter_analysis(edit dialog: Dialog) -> Mix? {
+  ask_for(edit dialog, "Analysed mix (oxygen/helium %)", "none", parse_analysis)
+}
+
+fn parse_analysis(text: Str) -> Mix? {
+  if text == "none" { none } else { parse_mix(text) }
+}
+
 // Asks until `parse` accepts the answer. An empty answer stands for the default, if there is one.
 fn ask_for<T: Plain>(
   edit dialog: Dialog,
-  figure: Figure,
+  question: Str,
   default: Text?,
   parse: fn(Str) -> T fails BadEntry,
 ) -> T {
   hint = if default is some(value) { " [{value}]" } else { "" }
   loop {
-    var answer = dialog.ask("{figure.question}{hint}:")
+    var answer = dialog.ask("{question}{hint}:")
     if answer.is_empty() and default is some(value) { answer = value }
     return parse(answer) catch problem {
       Console.print(problem.message)

@@ -5,13 +5,16 @@ import system
 import ./session
 
 // Plans the helium, oxygen and air that top up a diving cylinder.
-data Options {}
+data Options {
+  log: cli.File?,  // add finished fills to this file, in place of fills.csv
+}
 
-Options is cli.Cli
+Options is cli.Cli { log as "--log FILE" }
 
 fn main() -> u8 {
-  _ = cli.read<Options>("trimix") catch e { return cli.report(e) }
-  session.run() catch e {
+  options = cli.read<Options>("trimix") catch e { return cli.report(e) }
+  log: Path = if options.log is some(file) { file.path() } else { "fills.csv" }
+  is_log_sound = session.run(log) catch e {
     return match e {
       Interrupted(_) => io.report(1, "trimix: stopped before the question was answered")
       io.Error(reason) => io.report(1, "trimix: {reason}")
@@ -19,5 +22,5 @@ fn main() -> u8 {
     }
   }
 
-  0
+  if is_log_sound { 0 } else { 1 }
 }

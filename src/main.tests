@@ -1,6 +1,9 @@
 // These tests run the real main on a simulated machine.
+import csv
 import extra/tui
-import server/scenarios { HostProcess, becomes_true, run_command, start_command }
+import server/scenarios {
+  HostProcess, becomes_true, check_concurrent, main_host, read_file, run_command, start_command,
+}
 
 // The answers that enter a job, with every default taken.
 const top_up = "80\n21/35\n232\n18/45\n\n\n\n\n"
@@ -200,5 +203,72 @@ test "a dumb terminal gets whole lines" with scenarios {
     console.type_text("{top_up}quit\n")
     expect console.wait_for_exit(1s) == 0
     expect console.terminal_output().contains("  2) oxygen, helium, air")
+  })
+}
+
+// Returns one column of a log.
+fn logged(path: Str, column: Str) -> List<Text> {
+  var reader = csv.named_reader(read_file(path) else return [], ',')
+  var cells = List<Text>()
+  while reader.next() { cells.push(reader.get(column) else panic("no such column")) }
+  cells
+}
+
+test "the plan that was last shown is logged, once" with scenarios {
+  with_tool(() => {
+    reply = reply_to("fill 200\nlog\nTwin 12\n18\n18.2/44.8\nlog\n")
+    expect reply.count("The fill is logged.") == 1 and reply.count("There's no plan to log.") == 1
+    expect not reply.contains("WARNING")
+    expect logged("fills.csv", "fill_bar") == ["200.0"]
+    expect logged("fills.csv", "cylinder") == ["Twin 12"]
+    expect logged("fills.csv", "analysed_mix") == ["18.2/44.8"]
+  })
+}
+
+test "an old plan can't be logged after a change that has none" with scenarios {
+  change = each("working 200", "target 10/0", "target 32/0\nn")
+  with_tool(() => {
+    expect reply_to("{change}\nlog\n").contains("There's no plan to log.")
+    expect read_file("fills.csv") is none
+  })
+}
+
+test "an analysis that's off target has a warning, and is still logged" with scenarios {
+  with_tool(() => {
+    expect reply_to("log\nA\n19/45\n")
+      .contains("WARNING: the analysed mix isn't within 0.5 of 18.0/45.0.\nThe fill is logged.")
+    expect logged("fills.csv", "warnings") == ["analysed mix off target"]
+  })
+}
+
+test "--log names the file, which later sessions add to" with scenarios {
+  with_tool(() => {
+    for name in ["A", "B"] {
+      expect run_command("--log shop.csv", "{top_up}log\n{name}\n\n").exit_code == 0
+    }
+
+    expect logged("shop.csv", "cylinder") == ["A", "B"]
+    expect read_file("fills.csv") is none
+  })
+}
+
+test "a fill that couldn't be logged is reported, and can be logged again" with scenarios {
+  with_tool(() => {
+    main_host().edit_disk(disk => { disk.free_bytes = 0 })
+    console = start_command("")
+    console.type_text("{top_up}log\nA\n\n")
+    expect becomes_true(1s, () => console.stderr().contains("the fill wasn't logged"))
+    expect not console.stdout().contains("The fill is logged.")
+
+    main_host().edit_disk(disk => { disk.free_bytes = 100_000 })
+    console.type_text("log\nA\n\nquit\n")
+    expect console.wait_for_exit(1s) == 1
+    expect logged("fills.csv", "cylinder") == ["A"]
+  })
+}
+
+test "two consoles can share a log" with scenarios {
+  with_tool(() => {
+    check_concurrent("", "", first_input: "{top_up}log\nA\n\n", second_input: "{top_up}log\nB\n\n")
   })
 }

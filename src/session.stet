@@ -1,23 +1,29 @@
 // One sitting at the console.
+import io
 import screen_io { Interrupted }
 import ./command { describe_commands, parse_command }
 import ./dialog { Dialog, confirm, say }
-import ./entry { choose_order, enter_job, reenter_figure, with_figure }
+import ./entry { choose_order, enter_analysis, enter_job, reenter_figure, with_figure }
+import ./fill_log { Fill }
 import ./job { Job }
 import ./plan { Plan, make_plan }
 import ./worksheet
 
+// `plan` is the one that was last shown, until it has been logged.
 type Session { job: Job, plan: Plan? }
   // A plan never outlives the figures that it was made for.
   claim if @plan is some(plan) { plan.job == @job }
 
-pub fn run() {
-  var dialog = Dialog()
+type NotLogged { cause: io.Error }
+
+// Returns whether every write to the log succeeded.
+pub fn run(log: Path) -> Bool {
+  var dialog = Dialog(), is_log_sound = true
   Console.print("Trimix top-up console. Enter by itself takes the value in [brackets].")
   var session = planned(enter_job(edit dialog))
   loop {
     Console.print("")
-    line = dialog.ask("Command (or help):") catch Interrupted(_) { return }
+    line = dialog.ask("Command (or help):") catch Interrupted(_) { break }
     if line.is_empty() { continue }
     command = parse_command(line) else {
       Console.print("That isn't a command. Type help for a list.")
@@ -37,11 +43,39 @@ pub fn run() {
       :ask(figure) => session = planned(reenter_figure(edit dialog, job, figure))
       :action(:order) => session = planned(Job { ..job, order: choose_order(job.order) })
       :action(:plan) => session = planned(job)
+      :action(:log) => session.log_fill(edit dialog, log) catch NotLogged(failure) {
+        io.print_error("trimix: the fill wasn't logged: {failure.cause}")
+        is_log_sound = false
+      }
       :action(:new) => session = planned(enter_job(edit dialog))
       :action(:help) => say(describe_commands(job))
-      :action(:quit) => return
+      :action(:quit) => break
     }
   }
+
+  is_log_sound
+}
+
+fn Session.log_fill(edit self, edit dialog: Dialog, log: Path) {
+  // The plan is kept for another try unless it's in the log, and then it can't be logged again.
+  claim fill_log.append.calls.size <= 1
+  claim before fill_log.append(_, fill) { old @plan == fill.plan }
+  claim if fill_log.append returned _ { @plan is none } else { @plan == old @plan }
+
+  plan = @plan else {
+    Console.print("There's no plan to log. Type plan to plan again, or new for another cylinder.")
+    return
+  }
+
+  cylinder = dialog.ask("Cylinder's name or serial number:")
+  fill = Fill { plan, cylinder, analysed: enter_analysis(edit dialog), finished: Clock.now() }
+  if fill.is_off_target() {
+    Console.print("WARNING: the analysed mix isn't within {@job.tolerance} of {@job.target}.")
+  }
+
+  fill_log.append(log, fill) catch cause { fail NotLogged { cause } }
+  @plan = none
+  Console.print("The fill is logged.")
 }
 
 fn planned(job: Job) -> Session { Session { job, plan: propose_plan(job) } }
