@@ -1,0 +1,23 @@
+#!/bin/sh
+# Runs the built console, $PROGRAM, in an empty folder.
+set -eu
+
+expect_text() {
+  grep -qF -- "$2" "$1" || { echo "expected '$2' in $1, but got: $(cat "$1")"; exit 1; }
+}
+
+# The example in README.md.
+printf '%s\n' 150 10/70 232 21/35 '' '' '' 1 y log 'Twin 12' 21.1/35.3 | "$PROGRAM" > out
+expect_text out 'The smallest bleed-down is 32.4 bar, from 150.0 to 117.6 bar.'
+expect_text fills.csv ',Twin 12,232.0,150.0,10.0/70.0,32.4,'
+
+# The longest search: the highest pressure, a wide tolerance, and nothing that works.
+printf '%s\n' 1000 100/0 1000 0/9 '' 15 '' '' | "$PROGRAM" > out
+expect_text out "No plan: helium, oxygen and air can't make 0.0/9.0"
+
+# A log that can't be written.
+code=0
+printf '%s\n' 0 21/0 200 21/0 '' '' '' '' log A '' | "$PROGRAM" --log missing/log.csv > out 2> err \
+  || code=$?
+[ "$code" = 1 ] || { echo "expected exit code 1, but got $code"; exit 1; }
+expect_text err "the fill wasn't logged"
