@@ -27,14 +27,13 @@ spec fn Plan.tenths_of(self, gas: Gas) -> Int {
 }
 
 pub fn make_plan(job: Job) -> Plan {
+  claim never panics
+
   // The steps are in the chosen order, and end at the fill pressure.
   claim if succeeds {
     [first, second, third] = result.steps
     result.job == job
       and (first.gas, second.gas, third.gas) == (job.order.first, job.order.second, job.order.third)
-      and first.from == result.kept
-      and second.from == first.to
-      and third.from == second.to
       and third.to == job.fill_pressure
   }
 

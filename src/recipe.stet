@@ -6,8 +6,8 @@
 import ./gas { Bar, Gas, Pressure }
 import ./job { Job }
 
-const pure = 1000
-const oxygen_in_air = 210
+const pure = Gas.oxygen.mix.oxygen.units
+const oxygen_in_air = Gas.air.mix.oxygen.units
 
 pub data Recipe { kept: Pressure, helium: Pressure, oxygen: Pressure, air: Pressure }
 
