@@ -26,3 +26,14 @@ SPEC.md is silent on these. Each says what the program does until the owner deci
 - The smallest bleed-down uses all of the tolerance, so its mix is usually at the edge. It may add a
   little helium to nitrox, if that thins the oxygen enough to bleed less.
 - Of the plans that bleed the least, the closest in helium is chosen, and then the closest in oxygen.
+- A figure that's finer than a tenth is refused, not rounded. A mix needs both of its numbers.
+- A fill pressure above the working pressure can be entered, but has no plan. A cylinder that's
+  already above the fill pressure or the working pressure is bled down.
+- A step that adds nothing isn't shown. Bleeding off a mix that's above the oxygen limit has a warning.
+- A warning doesn't stop a plan from being shown or logged. The log notes it.
+- A bleed-down needs a yes or a no. After a no, there's no plan to log.
+- A bad answer is asked for again, even from a pipe. A bad value in a command changes nothing.
+- `new` carries nothing over, since the next cylinder's oxygen limit may be lower.
+- A fill can be logged without an analysis. An analysis outside the tolerance has a warning, and is
+  logged with it. The log's times are in UTC.
+- Ctrl-C or the end of input leaves the console. Esc in the menu keeps the fill order as it was.
