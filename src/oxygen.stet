@@ -54,8 +54,8 @@ proof fn richest_at_an_end(plan: Plan, index: StepIndex, gauge: Int) {
   claim if is_too_rich_at(plan, gauge) { is_too_rich_at(plan, from) or is_too_rich_at(plan, to) }
 
   spec share = step.gas.mix.oxygen.units
-  prove oxygen_at(plan, gauge) == oxygen_at(plan, from) + (gauge - from) * share by { cases index }
-  prove oxygen_at(plan, to) == oxygen_at(plan, from) + (to - from) * share by { cases index }
+  prove oxygen_at(plan, gauge) == oxygen_at(plan, from) + (gauge - from) * share
+  prove oxygen_at(plan, to) == oxygen_at(plan, from) + (to - from) * share
 }
 
 // Bleeding doesn't change the mix, but it does send the old gas through the equipment.
