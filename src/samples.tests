@@ -1,6 +1,6 @@
 // Jobs for the tests of several modules.
-import ./gas { parse_mix, Pressure, FillPressure }
-import ./job { Job }
+import ./gas { Bar, FillPressure, Mix, Percent, Pressure, Share, parse_mix }
+import ./job { Job, Order }
 
 // A cylinder that's filled to its working pressure.
 pub fn top_up(pressure: Pressure, mix: Str, target: Str, fill_pressure: FillPressure) -> Job {
@@ -10,5 +10,68 @@ pub fn top_up(pressure: Pressure, mix: Str, target: Str, fill_pressure: FillPres
     working_pressure: fill_pressure,
     target: parse_mix(target),
     fill_pressure,
+  }
+}
+
+// Jobs that have a plan, and are at the edges of what's printed and logged.
+pub const edge_jobs: List<Job> = [
+  // There's nothing to do, or only 0.1 bar of one gas to add.
+  top_up(200, "21/35", "21/35", 200),
+  top_up(199.9, "21/0", "21/0", 200),
+  top_up(199.9, "100/0", "100/0", 200),
+  top_up(199.9, "0/100", "0/100", 200),
+
+  // Each gas adds 0.1 bar.
+  top_up(0, "21/0", "40.3/33.3", 0.3),
+
+  // 0.1 bar is bled off, alone or before a fill, and then a few bar, and then everything.
+  top_up(200.1, "21/35", "21/35", 200),
+  top_up(200.1, "50/0", "50/0", 200),
+  top_up(101.5, "10/70", "21/35", 200),
+  top_up(105, "10/70", "21/35", 200),
+  Job { ..top_up(150, "80/0", "21/0", 200), tolerance: 0 },
+
+  // The mix is only too rich at the start, only at the end, or for some orders in between.
+  top_up(20, "40.1/0", "21/35", 200),
+  top_up(100, "21/20", "40.1/10", 200),
+  top_up(0, "21/0", "21/35", 200),
+
+  // The mix starts or ends exactly at the limit.
+  top_up(200.1, "40/0", "40/0", 200),
+  top_up(100, "25/0", "40/0", 125),
+]
+
+// A generated Job is seldom in reach, so this takes its target from gases that are really blended.
+pub data Blend {
+  kept: Tenths,
+  bled: Tenths,
+  helium: Tenths,
+  oxygen: Tenths,
+  air: Tenths,
+  headroom: Tenths,
+  mix: Mix,
+  tolerance: BlendTolerance,
+  oxygen_limit: Share,
+  order: Order,
+}
+
+type Tenths = Int where 0 <= it <= 1000
+type BlendTolerance = Percent where 0.1 <= it <= 2  // This covers the rounding of the target.
+
+pub fn Blend.job(self) -> Job {
+  air = if @kept + @helium + @oxygen + @air == 0 { 1 } else { @air }
+  fill = @kept + @helium + @oxygen + air
+  Job {
+    pressure: Bar.units(@kept + @bled),
+    mix: @mix,
+    working_pressure: Bar.units(fill + @headroom),
+    target: Mix {
+      oxygen: Percent.units((@kept * @mix.oxygen.units + @oxygen * 1000 + air * 210) / fill),
+      helium: Percent.units((@kept * @mix.helium.units + @helium * 1000) / fill),
+    },
+    fill_pressure: Bar.units(fill),
+    tolerance: @tolerance,
+    oxygen_limit: @oxygen_limit,
+    order: @order,
   }
 }

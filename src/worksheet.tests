@@ -1,5 +1,7 @@
+import ./blender { follow }
+import ./job { Order }
 import ./plan { make_plan }
-import ./samples { top_up }
+import ./samples { Blend, edge_jobs, top_up }
 
 test "each step gives the pressure to reach, and the mix that it leaves" {
   expect describe_steps(make_plan(top_up(80, "21/35", "18/45", 232))) == [
@@ -48,4 +50,36 @@ test "the mix that's shown is within the tolerance" (job: Job) {
   mix = final_mix(plan)
   expect (mix.oxygen - job.target.oxygen).abs() <= job.tolerance
   expect (mix.helium - job.target.helium).abs() <= job.tolerance
+}
+
+test "a tenth of a bar is a step like any other" {
+  expect describe_steps(make_plan(top_up(0, "21/0", "40.3/33.3", 0.3)))[..2] == [
+    "1. Add helium to 0.1 bar (+0.1), giving 0.0/100.0",
+    "2. Add oxygen to 0.2 bar (+0.1), giving 50.0/50.0",
+  ]
+  expect describe_steps(make_plan(top_up(101.5, "10/70", "21/35", 200)))[0]
+    == "1. Bleed down to 101.4 bar (-0.1)"
+}
+
+test "oxygen that goes in last has its warning" {
+  job = Job { ..top_up(0, "21/0", "50/0", 200), order: :helium_air_oxygen }
+  expect describe_steps(make_plan(job)) == [
+    "1. Add air to 126.6 bar (+126.6), giving 21.0/0.0",
+    "2. Add oxygen to 200.0 bar (+73.4), giving 50.0/0.0",
+    "   WARNING: oxygen is above the equipment's 40.0% limit in step 2.",
+    "Result: 200.0 bar of 50.0/0.0. Analyse it before use.",
+  ]
+}
+
+fn follow_worksheet(job: Job) {
+  plan = make_plan(job)
+  expect follow(job, describe_steps(plan)).bled == plan.bleed().units
+}
+
+test "a blender who follows the lines gets the fill, at the edges in every order" {
+  follow_worksheet(Job { ..edge_jobs[each(0..edge_jobs.size)], order: each(Order.all) })
+}
+
+test "a blender who follows the lines gets the fill, for any blend" (blend: Blend) {
+  follow_worksheet(blend.job())
 }

@@ -1,0 +1,111 @@
+// A blender who knows only the job and the printed lines, and does as they say. It's a model for
+// the tests, so it calls none of the program's functions and has its own figures for the gases.
+import ./job { Job }
+
+// Pressures are in tenths of a bar, and amounts of gas are those times tenths of a percent.
+pub data Cylinder {
+  pressure: Int,
+  oxygen: Int,
+  helium: Int,
+  bled: Int = 0,
+  added: List<(Text, Int)> = [],
+  was_too_rich: Bool = false,
+}
+
+pub fn from_tenths(tenths: Int) -> Text { "{tenths / 10}.{tenths % 10}" }
+
+fn to_tenths(text: Str) -> Int { text.replace(".", "").to_int() else panic("not a pressure") }
+
+pub fn Cylinder.mix(self) -> Text {
+  shares = [@oxygen, @helium].map(gas => gas.mul_div(1, @pressure, :half_even) else panic("empty"))
+  shares.map(from_tenths).join("/")
+}
+
+fn Cylinder.is_too_rich(self, job: Job) -> Bool { @oxygen > @pressure * job.oxygen_limit.units }
+
+// Returns whether the gas that was let out was too rich.
+fn Cylinder.bleed_to(edit self, job: Job, pressure: Int) -> Bool {
+  expect 0 <= pressure < @pressure and @bled == 0 and @added.is_empty()
+  is_too_rich = @is_too_rich(job)
+  @bled = @pressure - pressure
+  @pressure = pressure
+  @oxygen = pressure * job.mix.oxygen.units
+  @helium = pressure * job.mix.helium.units
+  is_too_rich
+}
+
+// Adds a tenth of a bar at a time, and returns whether the mix was ever too rich.
+fn Cylinder.add_to(edit self, job: Job, gas: Str, pressure: Int) -> Bool {
+  expect @pressure < pressure <= job.working_pressure.units
+  (oxygen, helium) = match gas {
+    "helium" => (0, 1000)
+    "oxygen" => (1000, 0)
+    "air" => (210, 0)
+    else => panic("no such gas")
+  }
+
+  @added.push((gas, pressure - @pressure))
+  var was_too_rich = @is_too_rich(job)
+  while @pressure < pressure {
+    @pressure += 1
+    @oxygen += oxygen
+    @helium += helium
+    if @is_too_rich(job) { was_too_rich = true }
+  }
+
+  was_too_rich
+}
+
+// Follows the numbered lines, and returns the cylinder that they leave. The test fails unless the
+// fill is the one that was wanted, and the lines say just what happened in it.
+pub fn follow(job: Job, lines: [Text]) -> Cylinder {
+  start = job.pressure.units
+  var cylinder = Cylinder {
+    pressure: start,
+    oxygen: start * job.mix.oxygen.units,
+    helium: start * job.mix.helium.units,
+  }
+
+  var happened = List<Text>()
+  for index, line in lines.filter(line => line[0].is_digit()) {
+    number = index + 1
+    [_, verb, gas, _, gauge, ..] = line.words().list() else panic("not a step")
+    pressure = to_tenths(gauge)
+    change = from_tenths((pressure - cylinder.pressure).abs())
+    var is_too_rich = false
+    if verb == "Bleed" {
+      is_too_rich = cylinder.bleed_to(job, pressure)
+      happened.push("{number}. Bleed down to {from_tenths(pressure)} bar (-{change})")
+    } else {
+      is_too_rich = cylinder.add_to(job, gas, pressure)
+      happened.push(
+        "{number}. Add {gas} to {from_tenths(pressure)} bar (+{change}), giving {cylinder.mix()}"
+      )
+    }
+
+    if is_too_rich {
+      cylinder.was_too_rich = true
+      limit = from_tenths(job.oxygen_limit.units)
+      happened.push("   WARNING: oxygen is above the equipment's {limit}% limit in step {number}.")
+    }
+  }
+
+  if happened.is_empty() { happened.push("There's nothing to add.") }
+  happened.push(
+    "Result: {from_tenths(cylinder.pressure)} bar of {cylinder.mix()}. Analyse it before use."
+  )
+  expect lines == happened
+  cylinder.expect_filled(job)
+  cylinder
+}
+
+fn Cylinder.expect_filled(self, job: Job) {
+  expect @pressure == job.fill_pressure.units and @pressure <= job.working_pressure.units
+
+  allowed = @pressure * job.tolerance.units
+  expect (@oxygen - @pressure * job.target.oxygen.units).abs() <= allowed
+  expect (@helium - @pressure * job.target.helium.units).abs() <= allowed
+
+  gases = @added.map(((gas, _)) => gas)
+  expect gases == job.order.name.split('_').map(gas => Text(gas)).filter(gas => gases.has(gas))
+}
