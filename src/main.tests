@@ -4,6 +4,9 @@ import extra/tui
 import server/scenarios {
   HostProcess, becomes_true, check_concurrent, main_host, read_file, run_command, start_command,
 }
+import ./blender { Cylinder, follow, from_tenths }
+import ./job { Job, Order }
+import ./samples { Blend, edge_jobs }
 
 // The answers that enter a job, with every default taken.
 const top_up = "80\n21/35\n232\n18/45\n\n\n\n\n"
@@ -270,5 +273,98 @@ test "a fill that couldn't be logged is reported, and can be logged again" with 
 test "two consoles can share a log" with scenarios {
   with_tool(() => {
     check_concurrent("", "", first_input: "{top_up}log\nA\n\n", second_input: "{top_up}log\nB\n\n")
+  })
+}
+
+fn answers_for(job: Job) -> Text {
+  "{job.pressure}\n{job.mix}\n{job.working_pressure}\n{job.target}\n{job.fill_pressure}\n"
+    + "{job.tolerance}\n{job.oxygen_limit}\n{Int(job.order) + 1}\n"
+}
+
+// Enters the job, agrees to any bleed-down, follows the lines that are printed, and logs the fill.
+fn fill_and_log(job: Job) {
+  // If there's no question, the y is just an unknown command.
+  output = output_for("{answers_for(job)}y\nlog\nA\n\n")
+  [_, figures, sheet, ..] = output.split_text("\n\n").list() else panic("no worksheet")
+  expect figures.lines() == [
+    "Cylinder: {job.pressure} bar of {job.mix}, working pressure {job.working_pressure} bar",
+    "Target:   {job.fill_pressure} bar of {job.target}, tolerance {job.tolerance}",
+    "Order:    {job.order}, with an oxygen limit of {job.oxygen_limit}%",
+  ]
+
+  lines = sheet.lines().map(line => Text(line))
+  first_step = if lines.find_where(line => line.ends_with("[y/n]")) is some(at) {
+    at + 1
+  } else {
+    0
+  }
+
+  cylinder = follow(job, lines[first_step..])
+  expect lines[..first_step] == offer_of_bleed(job, cylinder.bled)
+  expect_logged(job, cylinder)
+}
+
+// Returns the lines that have to come before the steps, if they bleed off this many tenths.
+fn offer_of_bleed(job: Job, bled: Int) -> List<Text> {
+  if bled == 0 { return [] }
+
+  kept = from_tenths(job.pressure.units - bled)
+  var lines: List<Text> = [
+    "The target can't be reached from what's in the cylinder.",
+    "The smallest bleed-down is {from_tenths(bled)} bar, from {job.pressure} to {kept} bar.",
+  ]
+
+  if job.mix.oxygen > job.oxygen_limit {
+    lines.push(
+      "WARNING: oxygen is above the equipment's {job.oxygen_limit}% limit in the gas to be bled."
+    )
+  }
+
+  lines.push("Bleed down to {kept} bar? [y/n]")
+  lines
+}
+
+fn expect_logged(job: Job, cylinder: Cylinder) {
+  var cells: List<(Text, Text)> = [
+    ("working_bar", "{job.working_pressure}"),
+    ("start_bar", "{job.pressure}"),
+    ("start_mix", "{job.mix}"),
+    ("bled_bar", from_tenths(cylinder.bled)),
+    ("order", "{job.order}"),
+    ("fill_bar", from_tenths(cylinder.pressure)),
+    ("target_mix", "{job.target}"),
+    ("tolerance", "{job.tolerance}"),
+    ("planned_mix", cylinder.mix()),
+    ("oxygen_limit", "{job.oxygen_limit}"),
+    ("warnings", if cylinder.was_too_rich { "oxygen above limit" } else { "" }),
+  ]
+
+  for gas in ["helium", "oxygen", "air"] {
+    added = cylinder.added.sum(((name, tenths)) => if name == gas { tenths } else { 0 })
+    cells.push(("{gas}_bar", from_tenths(added)))
+  }
+
+  for (column, value) in cells {
+    expect (column, logged("fills.csv", column)) == (column, [value])
+  }
+}
+
+test "what's asked, printed and logged is the same fill, at the edges" with scenarios {
+  job = Job { ..edge_jobs[each(0..edge_jobs.size)], order: each(Order.all) }
+  with_tool(() => fill_and_log(job))
+}
+
+test "what's asked, printed and logged is the same fill, for any blend" (blend: Blend)
+    with scenarios {
+  with_tool(() => fill_and_log(blend.job()))
+}
+
+test "the least bleed-down can be declined" with scenarios {
+  with_tool(() => {
+    output = output_for("101.5\n10/70\n200\n21/35\n\n\n\n\nn\nlog\n")
+    expect output.contains(
+      "Bleed down to 101.4 bar? [y/n]\nNo plan: the bleed-down was declined.\n\nCommand"
+    )
+    expect output.contains("There's no plan to log.")
   })
 }
