@@ -15,6 +15,24 @@ pub type Plan { pub readonly job: Job, pub readonly kept: Pressure, pub readonly
     and @steps[1].to == @steps[2].from
   claim every step in @steps { step.from <= step.to }
 
+  // The steps are in the chosen order, and end at the fill pressure.
+  claim @steps[0].gas == @job.order.first
+    and @steps[1].gas == @job.order.second
+    and @steps[2].gas == @job.order.third
+  claim @steps[2].to == @job.fill_pressure
+
+  // No step goes above the working pressure.
+  claim every step in @steps { step.to <= @job.working_pressure }
+
+  // Following the steps gives the target, within the tolerance.
+  claim reaches(
+    @job,
+    @kept.units,
+    tenths_of(@steps, :helium),
+    tenths_of(@steps, :oxygen),
+    tenths_of(@steps, :air),
+  )
+
 pub type NoPlan = above_working_pressure | out_of_reach
 
 pub fn Step.added(self) -> Bar { @to - @from }
@@ -22,36 +40,13 @@ pub fn Step.added(self) -> Bar { @to - @from }
 pub fn Plan.bleed(self) -> Pressure { @job.pressure - @kept }
 
 // How much of a gas goes in, in tenths of a bar, for someone who follows the steps.
-spec fn Plan.tenths_of(self, gas: Gas) -> Int {
-  @steps.sum(step => if step.gas == gas { step.to.units - step.from.units } else { 0 })
+pub spec fn tenths_of(steps: [Step; 3], gas: Gas) -> Int {
+  steps.sum(step => if step.gas == gas { step.to.units - step.from.units } else { 0 })
 }
 
 pub fn make_plan(job: Job) -> Plan {
   claim never panics
-
-  // The steps are in the chosen order, and end at the fill pressure.
-  claim if succeeds {
-    [first, second, third] = result.steps
-    result.job == job
-      and (first.gas, second.gas, third.gas) == (job.order.first, job.order.second, job.order.third)
-      and third.to == job.fill_pressure
-  }
-
-  // No step goes above the working pressure.
-  claim if succeeds {
-    every step in result.steps { step.to <= job.working_pressure }
-  }
-
-  // Following the steps gives the target, within the tolerance.
-  claim if succeeds {
-    reaches(
-      job,
-      result.kept.units,
-      result.tenths_of(:helium),
-      result.tenths_of(:oxygen),
-      result.tenths_of(:air),
-    )
-  }
+  claim if succeeds { result.job == job }
 
   // If there's any safe way to reach the target, there's a plan, and it bleeds no more.
   claim every kept: Int, helium: Int, oxygen: Int, air: Int {
