@@ -20,11 +20,15 @@ spec fn is_too_rich_at(plan: Plan, gauge: Int) -> Bool {
   oxygen_at(plan, gauge) > gauge * plan.job.oxygen_limit.units
 }
 
+pub spec fn is_too_rich_between(plan: Plan, from: Int, to: Int) -> Bool {
+  any gauge in from..=to { is_too_rich_at(plan, gauge) }
+}
+
 pub fn is_step_too_rich(plan: Plan, index: StepIndex) -> Bool {
   // A step that adds gas is reported exactly when it's too rich at some reading of the gauge.
   spec from = plan.steps[index].from.units
   spec to = plan.steps[index].to.units
-  claim result == (from < to and any gauge in from..=to { is_too_rich_at(plan, gauge) })
+  claim result == (from < to and is_too_rich_between(plan, from, to))
 
   step = plan.steps[index]
   if step.added() == 0 { return false }

@@ -1,8 +1,9 @@
 // Puts a job and its plan into the lines that the blender reads.
 import ./charge { Charge }
-import ./gas { Mix }
+import ./gas { Mix, Pressure }
+import ./instructions { Instruction, instructions_for }
 import ./job { Job }
-import ./oxygen { is_bleed_too_rich, is_step_too_rich }
+import ./oxygen { is_bleed_too_rich }
 import ./plan { NoPlan, Plan }
 
 pub fn describe_job(job: Job) -> List<Text> {
@@ -35,33 +36,37 @@ pub fn describe_bleed(plan: Plan) -> List<Text> {
   lines
 }
 
-// A step that adds nothing is left out.
 pub fn describe_steps(plan: Plan) -> List<Text> {
-  var lines = List<Text>(), number = 0
-  if plan.bleed() > 0 {
-    number += 1
-    lines.push("{number}. Bleed down to {plan.kept} bar (-{plan.bleed()})")
-    if is_bleed_too_rich(plan) { lines.push("   {warning(plan, "step {number}")}") }
+  instructions = instructions_for(plan)
+  var lines = List<Text>()
+  for index, instruction in instructions {
+    lines.append(describe_step(plan, index + 1, instruction))
   }
 
-  for index, step in plan.steps {
-    if step.added() == 0 { continue }
-    number += 1
-    mix = mix_after(plan, index + 1)
-    lines.push("{number}. Add {step.gas} to {step.to} bar (+{step.added()}), giving {mix}")
-    if is_step_too_rich(plan, index) { lines.push("   {warning(plan, "step {number}")}") }
-  }
-
-  if number == 0 { lines.push("There's nothing to add.") }
+  if instructions.is_empty() { lines.push("There's nothing to add.") }
   lines.push("Result: {plan.job.fill_pressure} bar of {final_mix(plan)}. Analyse it before use.")
   lines
 }
 
-pub fn final_mix(plan: Plan) -> Mix { mix_after(plan, plan.steps.size) }
+fn describe_step(plan: Plan, number: Int, instruction: Instruction) -> List<Text> {
+  Instruction { work, from, to, has_warning } = instruction
+  line = match work {
+    :bleed => "{number}. Bleed down to {to} bar (-{from - to})"
+    :add(gas) => "{number}. Add {gas} to {to} bar (+{to - from}), giving {mix_at(plan, to)}"
+  }
 
-fn mix_after(plan: Plan, step_count: Int) -> Mix {
+  if has_warning { [line, "   {warning(plan, "step {number}")}"] } else { [line] }
+}
+
+pub fn final_mix(plan: Plan) -> Mix { mix_at(plan, plan.job.fill_pressure) }
+
+// The mix once the steps that end at or below this reading have been made.
+fn mix_at(plan: Plan, gauge: Pressure) -> Mix {
   var charge = Charge(plan.kept, plan.job.mix)
-  for step in plan.steps[..step_count] { charge += Charge(step.added(), step.gas.mix) }
+  for step in plan.steps {
+    if step.to <= gauge { charge += Charge(step.added(), step.gas.mix) }
+  }
+
   charge.mix()
 }
 
