@@ -29,6 +29,7 @@ pub fn instructions_for(plan: Plan) -> List<Instruction> {
   spec job = plan.job
 
   claim never panics
+  claim result.size <= 4
 
   // They lead from the cylinder's pressure to the fill pressure, with no gap.
   claim every index, each in result { each.from == gauge_after(plan, result, index) }

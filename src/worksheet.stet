@@ -36,10 +36,22 @@ pub fn describe_bleed(plan: Plan) -> List<Text> {
   lines
 }
 
+// The lines of the first `count` instructions, which are numbered from 1.
+spec fn numbered(plan: Plan, instructions: [Instruction], count: Int) -> [Text] {
+  if not (1 <= count <= instructions.size <= 4) { return [] }
+  numbered(plan, instructions, count - 1) + describe_step(plan, count, instructions[count - 1])
+}
+
 pub fn describe_steps(plan: Plan) -> List<Text> {
+  // Every instruction is there, in order, and only one line follows the last.
+  spec wanted = instructions_for(plan)
+  claim wanted.is_empty() or result[..result.size - 1] == numbered(plan, wanted, wanted.size)
+
   instructions = instructions_for(plan)
   var lines = List<Text>()
   for index, instruction in instructions {
+    invariant lines == numbered(plan, instructions, index)
+
     lines.append(describe_step(plan, index + 1, instruction))
   }
 
@@ -49,6 +61,15 @@ pub fn describe_steps(plan: Plan) -> List<Text> {
 }
 
 fn describe_step(plan: Plan, number: Int, instruction: Instruction) -> List<Text> {
+  // It gives the gas and the pressure to reach, and then its warning if it has one.
+  claim result.size == if instruction.has_warning { 2 } else { 1 }
+  claim result[0].starts_with(match instruction.work {
+    :bleed => "{number}. Bleed down to {instruction.to} bar"
+    :add(gas) => "{number}. Add {gas} to {instruction.to} bar"
+  })
+
+  claim if instruction.has_warning { result[1].starts_with("   WARNING: oxygen is above") }
+
   Instruction { work, from, to, has_warning } = instruction
   line = match work {
     :bleed => "{number}. Bleed down to {to} bar (-{from - to})"
