@@ -11,6 +11,8 @@ pub type Dialog { history: List<Text> }
 pub fn Dialog.new() -> Dialog { Dialog { history: [] } }
 
 pub fn say(lines: [Text]) {
+  claim io.printed() == lines.flat_map(line => "{line}\n".bytes)
+
   for line in lines { Console.print(line) }
 }
 

@@ -82,6 +82,30 @@ fn planned(job: Job) -> Session { Session { job, plan: propose_plan(job) } }
 
 // Shows the job's plan and returns it, unless there is none or the blender declines its bleed-down.
 fn propose_plan(job: Job) -> Plan? {
+  // The blender is asked about the plan's own bleed-down, just after it has been described.
+  claim before confirm(question) {
+    last make_plan returned plan
+      and plan.bleed() > 0
+      and question == "Bleed down to {plan.kept} bar?"
+      and last say(lines) returned _
+      and lines == worksheet.describe_bleed(plan)
+  }
+
+  // No step is shown until any bleed-down, however small, has had a yes.
+  claim before worksheet.describe_steps(plan) { plan.bleed() == 0 or last confirm returned true }
+
+  // The plan that's returned is the job's own, and its steps were the last lines to be said.
+  claim if succeeds and result is some(plan) {
+    plan == make_plan(job)
+      and last say(lines) returned _
+      and lines == worksheet.describe_steps(plan)
+  }
+
+  // Only a no withholds a plan that there is.
+  claim if succeeds {
+    (result is none) == (make_plan failed _ or confirm returned false)
+  }
+
   Console.print("")
   say(worksheet.describe_job(job))
   Console.print("")

@@ -27,6 +27,9 @@ pub fn describe_no_plan(job: Job, reason: NoPlan) -> List<Text> {
 }
 
 pub fn describe_bleed(plan: Plan) -> List<Text> {
+  claim result.any(line => line.starts_with("WARNING: oxygen is above"))
+    == (plan.kept < plan.job.pressure and plan.job.mix.oxygen > plan.job.oxygen_limit)
+
   var lines: List<Text> = [
     "The target can't be reached from what's in the cylinder.",
     "The smallest bleed-down is {plan.bleed()} bar, from {plan.job.pressure} to {plan.kept} bar.",
