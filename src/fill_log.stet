@@ -17,6 +17,11 @@ pub fn Fill.is_off_target(self) -> Bool {
 }
 
 pub fn append(path: Path, fill: Fill) {
+  // It makes one write, and fails if that does.
+  claim io.append_lines.calls.size <= 1
+  claim succeeds == io.append_lines returned _
+  claim never uses files except [io.append_lines]
+
   cells = cells_of(fill)
   header = csv_line(cells.map(((name, _)) => Text(name)))
   io.append_lines(path, csv_line(cells.map(((_, value)) => value)), header)

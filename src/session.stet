@@ -18,10 +18,22 @@ type NotLogged { cause: io.Error }
 
 // Returns whether every write to the log succeeded.
 pub fn run(log: Path) -> Bool {
+  // The log only ever gets the plan that was last shown, and a write that fails is never forgotten.
+  claim before fill_log.append(_, fill) { last propose_plan returned shown and shown == fill.plan }
+
+  claim never uses files except [fill_log.append]
+  claim if succeeds { result == fill_log.append never failed }
+
   var dialog = Dialog(), is_log_sound = true
   Console.print("Trimix top-up console. Enter by itself takes the value in [brackets].")
   var session = planned(enter_job(edit dialog))
   loop {
+    invariant if session.plan is not none {
+      last propose_plan returned shown and shown == session.plan
+    }
+
+    invariant is_log_sound == fill_log.append never failed
+
     Console.print("")
     line = dialog.ask("Command (or help):") catch Interrupted(_) { break }
     if line.is_empty() { continue }
@@ -61,6 +73,11 @@ fn Session.log_fill(edit self, edit dialog: Dialog, log: Path) {
   claim fill_log.append.calls.size <= 1
   claim before fill_log.append(_, fill) { old @plan == fill.plan }
   claim if fill_log.append returned _ { @plan is none } else { @plan == old @plan }
+
+  // The blender is only told that it's logged once it is.
+  claim before Console.print(line) {
+    if line == "The fill is logged." { fill_log.append returned _ }
+  }
 
   plan = @plan else {
     Console.print("There's no plan to log. Type plan to plan again, or new for another cylinder.")
