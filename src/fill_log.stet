@@ -2,14 +2,23 @@
 import csv
 import io
 import time
-import ./gas { Gas, Mix }
-import ./oxygen { is_bleed_too_rich, is_step_too_rich }
-import ./plan { Plan }
+import ./gas { Bar, Gas, Mix }
+import ./instructions { instructions_for }
+import ./oxygen { is_ever_too_rich }
+import ./plan { Plan, tenths_of }
 import ./worksheet { final_mix }
 
 pub data Fill { plan: Plan, cylinder: Text, analysed: Mix?, finished: Moment }
 
 pub fn Fill.is_off_target(self) -> Bool {
+  spec target = @plan.job.target
+  spec tolerance = @plan.job.tolerance.units
+
+  claim result
+    == (@analysed is some(found)
+      and not (-tolerance <= found.oxygen.units - target.oxygen.units <= tolerance
+        and -tolerance <= found.helium.units - target.helium.units <= tolerance))
+
   mix = @analysed else return false
   job = @plan.job
   (mix.oxygen - job.target.oxygen).abs() > job.tolerance
@@ -38,9 +47,9 @@ fn cells_of(fill: Fill) -> List<(Str, Text)> {
     ("start_bar", "{job.pressure}"),
     ("start_mix", "{job.mix}"),
     ("bled_bar", "{plan.bleed()}"),
-    ("helium_bar", added(plan, :helium)),
-    ("oxygen_bar", added(plan, :oxygen)),
-    ("air_bar", added(plan, :air)),
+    ("helium_bar", "{added(plan, :helium)}"),
+    ("oxygen_bar", "{added(plan, :oxygen)}"),
+    ("air_bar", "{added(plan, :air)}"),
     ("order", "{job.order}"),
     ("fill_bar", "{job.fill_pressure}"),
     ("target_mix", "{job.target}"),
@@ -52,20 +61,23 @@ fn cells_of(fill: Fill) -> List<(Str, Text)> {
   ]
 }
 
-fn added(plan: Plan, gas: Gas) -> Text {
+fn added(plan: Plan, gas: Gas) -> Bar {
+  claim never panics
+  claim result.units == tenths_of(plan.steps, gas)
+
   step = plan.steps.first_where(step => step.gas == gas) else panic("an order has every gas")
-  "{step.added()}"
+  step.added()
 }
 
 fn warnings(fill: Fill) -> Text {
-  plan = fill.plan
+  claim result.starts_with("oxygen above limit") == is_ever_too_rich(fill.plan)
+  claim result.ends_with("analysed mix off target") == fill.is_off_target()
+
   var found = List<Text>()
-  if is_bleed_too_rich(plan) or any_step_too_rich(plan) { found.push("oxygen above limit") }
+  if instructions_for(fill.plan).any(each => each.has_warning) { found.push("oxygen above limit") }
   if fill.is_off_target() { found.push("analysed mix off target") }
   found.join("; ")
 }
-
-fn any_step_too_rich(plan: Plan) -> Bool { [0, 1, 2].any(index => is_step_too_rich(plan, index)) }
 
 fn csv_line(cells: [Text]) -> Text {
   var writer = csv.Writer.for_people(',', line_ending: :lf)

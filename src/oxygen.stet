@@ -24,6 +24,14 @@ pub spec fn is_too_rich_between(plan: Plan, from: Int, to: Int) -> Bool {
   any gauge in from..=to { is_too_rich_at(plan, gauge) }
 }
 
+// Whether too rich a mix is bled off, or is in the cylinder at any point while gas goes in.
+pub spec fn is_ever_too_rich(plan: Plan) -> Bool {
+  job = plan.job
+  (plan.kept < job.pressure and job.mix.oxygen > job.oxygen_limit)
+    or (plan.kept < job.fill_pressure
+      and is_too_rich_between(plan, plan.kept.units, job.fill_pressure.units))
+}
+
 pub fn is_step_too_rich(plan: Plan, index: StepIndex) -> Bool {
   // A step that adds gas is reported exactly when it's too rich at some reading of the gauge.
   spec from = plan.steps[index].from.units
