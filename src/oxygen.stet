@@ -1,9 +1,19 @@
 // Finds the steps in which the cylinder's mix has more oxygen than the equipment may take.
 //
 // As in recipe.stet, an amount of oxygen is tenths of a bar times tenths of a percent.
+import ./gas { Gas }
 import ./plan { Plan, Step }
 
 pub type StepIndex = Int where 0 <= it < 3
+
+// The claims have their own figures, so that a slip in the table of gases can't change both sides.
+spec fn oxygen_share(gas: Gas) -> Int {
+  match gas {
+    :helium => 0
+    :oxygen => 1000
+    :air => 210
+  }
+}
 
 // How much of a step's gas has gone in when the gauge shows `gauge` tenths of a bar.
 spec fn added_by(step: Step, gauge: Int) -> Int {
@@ -13,7 +23,7 @@ spec fn added_by(step: Step, gauge: Int) -> Int {
 // The oxygen in the cylinder as the gauge passes `gauge` on the way up.
 spec fn oxygen_at(plan: Plan, gauge: Int) -> Int {
   plan.kept.units * plan.job.mix.oxygen.units
-    + plan.steps.sum(step => added_by(step, gauge) * step.gas.mix.oxygen.units)
+    + plan.steps.sum(step => added_by(step, gauge) * oxygen_share(step.gas))
 }
 
 spec fn is_too_rich_at(plan: Plan, gauge: Int) -> Bool {
@@ -65,7 +75,7 @@ proof fn richest_at_an_end(plan: Plan, index: StepIndex, gauge: Int) {
 
   claim if is_too_rich_at(plan, gauge) { is_too_rich_at(plan, from) or is_too_rich_at(plan, to) }
 
-  spec share = step.gas.mix.oxygen.units
+  spec share = oxygen_share(step.gas)
   prove oxygen_at(plan, gauge) == oxygen_at(plan, from) + (gauge - from) * share
   prove oxygen_at(plan, to) == oxygen_at(plan, from) + (to - from) * share
 }
