@@ -36,4 +36,6 @@ SPEC.md is silent on these. Each says what the program does until the owner deci
 - `new` carries nothing over, since the next cylinder's oxygen limit may be lower.
 - A fill can be logged without an analysis. An analysis outside the tolerance has a warning, and is
   logged with it. The log's times are in UTC.
+- A row of the log is one line, so a line break in a cylinder's name becomes a space. A row that a
+  power cut tore stays in the log, and the next fill still gets a row of its own.
 - Ctrl-C or the end of input leaves the console. Esc in the menu keeps the fill order as it was.

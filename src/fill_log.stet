@@ -26,14 +26,29 @@ pub fn Fill.is_off_target(self) -> Bool {
 }
 
 pub fn append(path: Path, fill: Fill) {
-  // It makes one write, and fails if that does.
+  // It writes the row at most once, and only succeeds if that write does.
   claim io.append_lines.calls.size <= 1
   claim succeeds == io.append_lines returned _
-  claim never uses files except [io.append_lines]
+  claim never uses files except [io.append_lines, close_torn_cell]
 
+  close_torn_cell(path)
   cells = cells_of(fill)
   header = csv_line(cells.map(((name, _)) => Text(name)))
   io.append_lines(path, csv_line(cells.map(((_, value)) => value)), header)
+}
+
+// A power cut can tear a row inside its quotes, and a reader would then take the next fill for part
+// of that cell. This relies on each row being one line.
+fn close_torn_cell(path: Path) {
+  if io.stat(path)?.kind != :file { return }
+
+  var log = io.open_appender(path)
+  contents = log.file.read_all()
+  unfinished_line = contents[(contents.find_last('\n') else -1) + 1..]
+  if unfinished_line.count(byte => byte == '"') % 2 == 1 {
+    log.add("\"\n")
+    log.sync()
+  }
 }
 
 // Each column's name, with its value for this fill.
@@ -42,7 +57,7 @@ fn cells_of(fill: Fill) -> List<(Str, Text)> {
   job = plan.job
   [
     ("time", time.format(fill.finished)),
-    ("cylinder", fill.cylinder),
+    ("cylinder", fill.cylinder.replace("\n", " ")),
     ("working_bar", "{job.working_pressure}"),
     ("start_bar", "{job.pressure}"),
     ("start_mix", "{job.mix}"),

@@ -40,3 +40,23 @@ test "a warning in a step or in the bleed-down is logged" {
 
   expect warnings(fill_of(job, "", none)) == "oxygen above limit"
 }
+
+test "a row that was torn at any byte doesn't take the next fill with it"
+    with Fs, Disk, FileInfo, FileControl = FakeDisk.new() {
+  job = top_up(80, "21/35", "18/45", 232)
+  append("log", fill_of(job, "A", none))
+  [header, first] = csv.rows(io.read_text("log"), ',') else panic("a header and a row")
+  start = Fs.files["log"].size
+
+  append("log", fill_of(job, each("B", `Bo's 7" stage`, "=B", "B\nC"), none))
+  whole = io.read("log")
+  for size in start..whole.size {
+    Fs.files["log"] = copy whole[..size]
+    append("log", fill_of(job, "A", none))
+    expect io.read("log").starts_with(whole[..size])
+
+    rows = csv.rows(io.read_text("log"), ',')
+    expect rows[..2] == [header, first] and rows.last() == first
+    expect rows.size == if size == start { 3 } else { 4 }
+  }
+}

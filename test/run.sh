@@ -15,6 +15,13 @@ expect_text fills.csv ',Twin 12,232.0,150.0,10.0/70.0,32.4,'
 printf '%s\n' 1000 100/0 1000 0/9 '' 15 '' '' | "$PROGRAM" > out
 expect_text out "No plan: helium, oxygen and air can't make 0.0/9.0"
 
+# A log that isn't a file.
+printf '%s\n' 0 21/0 200 21/0 '' '' '' '' log A '' > answers
+"$PROGRAM" --log /dev/null < answers > out
+expect_text out 'The fill is logged.'
+"$PROGRAM" --log /dev/stdout < answers | cat > out
+expect_text out ',A,200.0,0.0,'
+
 # A log that can't be written.
 code=0
 printf '%s\n' 0 21/0 200 21/0 '' '' '' '' log A '' | "$PROGRAM" --log missing/log.csv > out 2> err \
