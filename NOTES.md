@@ -38,4 +38,6 @@ SPEC.md is silent on these. Each says what the program does until the owner deci
   logged with it. The log's times are in UTC.
 - A row of the log is one line, so a line break in a cylinder's name becomes a space. A row that a
   power cut tore stays in the log, and the next fill still gets a row of its own.
+- A write that fails is taken back. If the disk refuses that too, the row stays, so the message says
+  to look before logging the fill again.
 - Ctrl-C or the end of input leaves the console. Esc in the menu keeps the fill order as it was.

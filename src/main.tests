@@ -2,7 +2,8 @@
 import csv
 import extra/tui
 import server/scenarios {
-  HostProcess, becomes_true, check_concurrent, main_host, read_file, run_command, start_command,
+  HostProcess, becomes_true, check_concurrent, main_host, power_loss, read_file, run_command,
+  start_command,
 }
 import ./blender { Cylinder, follow, from_tenths }
 import ./job { Job, Order }
@@ -366,5 +367,52 @@ test "the least bleed-down can be declined" with scenarios {
       "Bleed down to 101.4 bar? [y/n]\nNo plan: the bleed-down was declined.\n\nCommand"
     )
     expect output.contains("There's no plan to log.")
+  })
+}
+
+// Returns the cylinder in each of the log's rows, other than one that's torn.
+fn cylinders_in_whole_rows() -> List<Text> {
+  text = read_file("fills.csv") else return []
+  rows = csv.rows(csv.repair(text, ',', csv.Leniency { quotes: :allow_bare }), ',')
+  rows[1..].filter(row => row.size == rows[0].size).map(row => row[1])
+}
+
+test "whatever fails during a write, a fill that's said to be logged is there once" with scenarios {
+  with_tool(() => {
+    _ = output_for("{top_up}log\nA\n\n")
+    finished = simulate(() => run_command("", "{top_up}log\nB\n\n"))
+    _ = output_for("{top_up}log\nC\n\n")
+    power_loss()
+
+    if finished.stdout.contains("The fill is logged.") {
+      expect cylinders_in_whole_rows() == ["A", "B", "C"]
+    } else {
+      // A crash, or a disk that also fails as the write is taken back, can leave the row.
+      expect finished.exit_code != 0
+      expect cylinders_in_whole_rows() is ["A", "C"] | ["A", "B", "C"]
+
+      // It also exits with 1 if its answers can't be read, which has a message of its own.
+      if finished.exit_code == 1 and not finished.stderr.contains("standard input") {
+        expect finished.stderr.contains("look before you log it again")
+      }
+    }
+  })
+}
+
+test "a disk that fills up during a write leaves no part of the row" with scenarios {
+  free_bytes = each(0, 1, 80, 120)
+  with_tool(() => {
+    _ = output_for("{top_up}log\nA\n\n")
+    before = read_file("fills.csv")
+    main_host().edit_disk(disk => { disk.free_bytes = free_bytes })
+    expect run_command("", "{top_up}log\nB\n\n").exit_code == 1
+    expect read_file("fills.csv") == before
+  })
+}
+
+test "a wrong option is refused before any question" with scenarios {
+  with_tool(() => {
+    finished = run_command("--lgo shop.csv", top_up)
+    expect (finished.exit_code, finished.stdout) == (2, "")
   })
 }

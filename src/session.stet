@@ -57,6 +57,9 @@ pub fn run(log: Path) -> Bool {
       :action(:plan) => session = planned(job)
       :action(:log) => session.log_fill(edit dialog, log) catch NotLogged(failure) {
         io.print_error("trimix: the fill wasn't logged: {failure.cause}")
+        io.print_error(
+          "A failing disk may still have kept its row, so look before you log it again."
+        )
         is_log_sound = false
       }
       :action(:new) => session = planned(enter_job(edit dialog))
