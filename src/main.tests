@@ -6,7 +6,9 @@ import server/scenarios {
   start_command,
 }
 import ./blender { Cylinder, follow, from_tenths }
+import ./gas { Mix, parse_mix }
 import ./job { Job, Order }
+import ./plan { Plan, make_plan }
 import ./samples { Blend, edge_jobs }
 
 // The answers that enter a job, with every default taken.
@@ -414,5 +416,100 @@ test "a wrong option is refused before any question" with scenarios {
   with_tool(() => {
     finished = run_command("--lgo shop.csv", top_up)
     expect (finished.exit_code, finished.stdout) == (2, "")
+  })
+}
+
+type Move =
+  | pressure
+  | mix
+  | working
+  | target
+  | fill
+  | tolerance
+  | limit
+  | order
+  | new
+  | plan
+  | typo
+  | log
+
+data Turn { move: Move, is_high: Bool, agrees: Bool }
+type Turns = List<Turn> where it.size <= 16
+
+// Makes the change in the model, and returns what the blender types for it. Each figure has two
+// values, which between them give plans, bleed-downs and both refusals.
+fn Turn.apply_to(self, edit job: Job) -> Text {
+  match @move {
+    :pressure => job.pressure = if @is_high { 20.1 } else { 8 }
+    :mix => job.mix = parse_mix(if @is_high { "50/0" } else { "21/35" })
+    :working => job.working_pressure = if @is_high { 23.2 } else { 20 }
+    :target => job.target = parse_mix(if @is_high { "21/35" } else { "10/0" })
+    :fill => job.fill_pressure = if @is_high { 23.2 } else { 20 }
+    :tolerance => job.tolerance = if @is_high { 1 } else { 0.5 }
+    :limit => job.oxygen_limit = if @is_high { 100 } else { 21 }
+    :order => job.order = if @is_high { :air_oxygen_helium } else { :oxygen_helium_air }
+    :new => job = small_job
+    :plan | :typo | :log => {}
+  }
+
+  match @move {
+    :pressure => "pressure {job.pressure}\n"
+    :mix => "mix {job.mix}\n"
+    :working => "working {job.working_pressure}\n"
+    :target => "target\n{job.target}\n"
+    :fill => "fill\n{job.fill_pressure}\n"
+    :tolerance => "tolerance {job.tolerance}\n"
+    :limit => "limit {job.oxygen_limit}\n"
+    :order => "order\n{Int(job.order) + 1}\n"
+    :new => "new\n{answers_for(job)}"
+    :plan => "plan\n"
+    :typo => if @is_high { "fill 20.05\n" } else { "help\n" }
+    :log => "log\n"
+  }
+}
+
+const small_job = Job {
+  pressure: 8,
+  mix: Mix { oxygen: 21, helium: 35 },
+  working_pressure: 23.2,
+  target: Mix { oxygen: 18, helium: 45 },
+  fill_pressure: 20,
+}
+
+test "any sitting logs just the plans that were shown and agreed to, once each" (turns: Turns)
+    with scenarios {
+  var job = small_job, can_log = true, input = answers_for(small_job), fills = List<Job>()
+  for turn in turns + [Turn { move: :log, is_high: true, agrees: true }] {
+    input.add(turn.apply_to(edit job))
+    if turn.move is :log {
+      if can_log {
+        input.add("A\n\n")
+        fills.push(job)
+      }
+
+      can_log = false
+    } else if turn.move is not :typo {
+      plan: Plan? = some(make_plan(job)) catch _ { none }
+      is_asked = plan is some(found) and found.kept < job.pressure
+      if is_asked {
+        input.add(if turn.agrees { "y\n" } else { "n\n" })
+      }
+
+      can_log = plan is not none and (turn.agrees or not is_asked)
+    }
+  }
+
+  with_tool(() => {
+    output = output_for(input)
+    expect not output.contains("That isn't a command.") and not output.contains("Enter y or n.")
+    expect output.count("The fill is logged.") == fills.size
+    expect logged("fills.csv", "start_bar") == fills.map(fill => "{fill.pressure}")
+    expect logged("fills.csv", "start_mix") == fills.map(fill => "{fill.mix}")
+    expect logged("fills.csv", "working_bar") == fills.map(fill => "{fill.working_pressure}")
+    expect logged("fills.csv", "target_mix") == fills.map(fill => "{fill.target}")
+    expect logged("fills.csv", "fill_bar") == fills.map(fill => "{fill.fill_pressure}")
+    expect logged("fills.csv", "tolerance") == fills.map(fill => "{fill.tolerance}")
+    expect logged("fills.csv", "oxygen_limit") == fills.map(fill => "{fill.oxygen_limit}")
+    expect logged("fills.csv", "order") == fills.map(fill => "{fill.order}")
   })
 }
