@@ -393,8 +393,9 @@ test "whatever fails during a write, a fill that's said to be logged is there on
       expect finished.exit_code != 0
       expect cylinders_in_whole_rows() is ["A", "C"] | ["A", "B", "C"]
 
-      // It also exits with 1 if its answers can't be read, which has a message of its own.
-      if finished.exit_code == 1 and not finished.stderr.contains("standard input") {
+      // Only the exit code tells of it if standard error fails too. Answers that can't be read have
+      // a message of their own.
+      if not finished.stderr.is_empty() and not finished.stderr.contains("standard input") {
         expect finished.stderr.contains("look before you log it again")
       }
     }

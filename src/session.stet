@@ -56,9 +56,9 @@ pub fn run(log: Path) -> Bool {
       :action(:order) => session = planned(Job { ..job, order: choose_order(job.order) })
       :action(:plan) => session = planned(job)
       :action(:log) => session.log_fill(edit dialog, log) catch NotLogged(failure) {
-        io.print_error("trimix: the fill wasn't logged: {failure.cause}")
         io.print_error(
-          "A failing disk may still have kept its row, so look before you log it again."
+          "trimix: the fill wasn't logged: {failure.cause}\n"
+            + "A failing disk may still have kept its row, so look before you log it again."
         )
         is_log_sound = false
       }
