@@ -140,6 +140,16 @@ test "changing a figure gives the same plan as entering it that way" with scenar
   })
 }
 
+test "Enter keeps the figure that's asked for again" with scenarios {
+  figure = each("pressure", "mix", "working", "target", "fill", "tolerance", "limit", "order")
+  entered = "80\n21/35\n232\n18/45\n200\n1\n50\n2\n"
+  with_tool(() => {
+    output = output_for("{entered}{figure}\n\n")
+    expect output.count("Result: ") == 2
+    expect last_worksheet(output) == last_worksheet(output_for(entered))
+  })
+}
+
 test "a bad change or an unknown command changes nothing" with scenarios {
   with_tool(() => {
     reply = reply_to("target 60/60\nfil 200\n\nplan\n")
@@ -191,6 +201,17 @@ test "a terminal has line editing, a menu and a confirmation" with scenarios {
     press(console, "n\r", "declined")
     console.type_text("\u{4}")
     expect console.wait_for_exit(1s) == 0
+  })
+}
+
+test "a stray Enter on a terminal doesn't agree to a bleed-down" with scenarios {
+  with_tool(() => {
+    console = start_command("", has_terminal: true)
+    press(console, "150\r10/70\r200\r21/35\r\r\r\r", "air, oxygen, helium")
+    press(console, "\r", "Bleed down to 101.4 bar?")
+    console.type_text("\r")
+    expect not becomes_true(1s, () => screen(console).contains("Command"))
+    press(console, "n\r", "declined")
   })
 }
 

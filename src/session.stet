@@ -77,6 +77,13 @@ fn Session.log_fill(edit self, edit dialog: Dialog, log: Path) {
   claim before fill_log.append(_, fill) { old @plan == fill.plan }
   claim if fill_log.append returned _ { @plan is none } else { @plan == old @plan }
 
+  // An analysis that's off target is warned of before it's logged.
+  claim before fill_log.append(_, fill) {
+    if fill.is_off_target() {
+      any Console.print(line) returned _ { line.starts_with("WARNING: the analysed mix") }
+    }
+  }
+
   // The blender is only told that it's logged once it is.
   claim before Console.print(line) {
     if line == "The fill is logged." { fill_log.append returned _ }
