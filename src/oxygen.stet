@@ -54,6 +54,8 @@ pub fn is_step_too_rich(plan: Plan, index: StepIndex) -> Bool {
   limit = plan.job.oxygen_limit.units
   starts_too_rich = oxygen_after(plan, index) > step.from.units * limit
   ends_too_rich = oxygen_after(plan, index + 1) > step.to.units * limit
+
+  // These two are the rule at the step's ends, and no reading between them is richer than both.
   prove starts_too_rich == is_too_rich_at(plan, from)
   prove ends_too_rich == is_too_rich_at(plan, to)
   prove every gauge in from..=to {
