@@ -43,20 +43,49 @@ It exits with 1 if it was stopped in the middle of a question or any write to th
 with 2 for a wrong option.
 
 ## What's proved
-For ideal gases, and any figures that the console accepts:
-- No addition is negative, and no step goes above the working pressure. Pressures are whole tenths
-  of a bar by their type.
+For ideal gases, and any figures that the console accepts.
+
+**The plan**
+- No addition is negative, and no step goes above the working pressure.
 - The steps are in your order and end at your fill pressure, with oxygen and helium both within the
   tolerance.
 - If any bleed-down and additions in tenths of a bar reach the target within the working pressure,
   there's a plan, and none of them bleeds less than it does. Planning never crashes.
-- A step that adds gas is found to be too rich exactly when the cylinder's oxygen is above the limit
-  at some tenth of a bar in it, including its start.
-- `log` makes at most one write, of the plan for the current figures. Once that succeeds, the plan
-  can't be logged again without replanning.
+
+**The lines that you follow**
+- The bleed-down and every addition, however small, each have a numbered line, which gives the gas
+  and the pressure to reach. Following those lines in turn gives the planned fill.
+- A line has an oxygen warning exactly when the cylinder's mix is above the limit at some tenth of a
+  bar in that step, including its start. For a bleed-down, that's the mix that's bled off.
+- You're asked about every bleed-down, with the pressure to bleed to, before any step is printed. A
+  yes gets you the steps, and a no doesn't.
+
+These proofs stop at the pressure to reach. The rest of each line is only tested, and so is reading
+your answer as a yes or a no. They don't rule out a crash while the lines are written.
+
+**The log**
+- It only gets the plan that was last shown, and that plan is for the current figures.
+- `log` writes its row at most once, and only says that the fill is logged if that write succeeded.
+  It then drops the plan. A write that failed is still remembered when you leave the console.
+- The amounts of gas for the row are the plan's. Its warnings name oxygen exactly when the bleed-down
+  or a step is too rich, and the analysis exactly when that's outside the tolerance. You're warned
+  of such an analysis before it's logged.
+
+These proofs stop before the row is laid out as CSV and saved.
+
+## What's checked as it runs
+Pressures and percentages are whole tenths by their type. What you type is refused unless it's in
+range, and unless a mix adds up to 100% or less.
 
 ## What's only tested
-Reading what you type, and printing the plan, its warnings and the mix after each step. Also the
-oxygen warning for a bleed-down, the choice of the closest plan among those that bleed the least
-(against a search of every plan, at small pressures), what a row of the log holds, a full disk, and
-two consoles that share a log.
+- Reading what you type, on a terminal and from a pipe, and the exit codes.
+- The rest of what's printed: the job's figures, the size of each step, the mix after it, the result
+  and the reasons for no plan. A model blender follows the printed lines a tenth of a bar at a time,
+  for generated jobs and for edge cases in all six orders, and each line has to match what happened.
+- Which value goes in which column of the log, against that same blender.
+- That no later command brings back a plan that has been logged, on generated lists of commands.
+- The choice of the closest plan among those that bleed the least, against a search of every plan at
+  small pressures.
+- The log after a full or failing disk, a kill or a power cut, and with two consoles. A fill that's
+  said to be logged is there once. One that isn't may have left its row, or a part of it, which a
+  strict CSV reader will refuse until you delete it.
