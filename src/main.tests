@@ -3,7 +3,7 @@ import csv
 import extra/tui
 import server/scenarios {
   HostProcess, becomes_true, check_concurrent, main_host, power_loss, read_file, run_command,
-  start_command,
+  start_command, write_file,
 }
 import ./blender { Cylinder, follow, from_tenths }
 import ./gas { Mix, parse_mix }
@@ -420,6 +420,24 @@ test "whatever fails during a write, a fill that's said to be logged is there on
         expect finished.stderr.contains("look before you log it again")
       }
     }
+  })
+}
+
+test "a fill has its own row after the log was edited by hand" with scenarios {
+  ending = each(
+    // The last row is given a note of two lines, and is saved with no line ending.
+    "\"Valve is stiff.\nService it.\"",
+
+    // The last row was torn inside its quotes, and an editor has since ended the line.
+    "\"oxygen abo\n",
+  )
+
+  with_tool(() => {
+    _ = output_for("{top_up}log\nA\n\n")
+    log = read_file("fills.csv") else panic("A was logged")
+    write_file("fills.csv", "{log.trim_end()}{ending}")
+    expect reply_to("log\nB\n\n").contains("The fill is logged.")
+    expect logged("fills.csv", "cylinder") == ["A", "B"]
   })
 }
 
