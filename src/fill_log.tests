@@ -60,3 +60,51 @@ test "a row that was torn at any byte doesn't take the next fill with it"
     expect rows.size == if size == start { 3 } else { 4 }
   }
 }
+
+// What gives a CSV file its shape.
+table Piece | text: Str {
+  word      | "a"
+  comma     | ","
+  quote     | "\""
+  lf        | "\n"
+  crlf      | "\r\n"
+}
+
+type Pieces = List<Piece> where it.size <= 12
+
+type Place = cell_start | unquoted | quoted | after_quote
+
+// Returns the last row that a spreadsheet would find in any text, as it's written there.
+fn last_row(text: Str) -> Text {
+  var place = Place.cell_start, row = "", last = ""
+  for char in text.chars {
+    row.push_char(char)
+    place = match (place, char) {
+      (:quoted, '"') => :after_quote
+      (:quoted, _) | (:cell_start | :after_quote, '"') => :quoted
+      (_, ',' | '\n') => :cell_start
+      else => :unquoted
+    }
+
+    if char == '\n' and place is :cell_start { last = replace(edit row, "") }
+  }
+
+  last
+}
+
+test "whatever follows the header, a fill is the next row and the rest is kept" (pieces: Pieces)
+    with Fs, Disk, FileInfo, FileControl = FakeDisk.new() {
+  fill = fill_of(top_up(8, "21/35", "18/45", 20), "A", none)
+  append("log", fill)
+  [header, row] = io.read_text("log").lines().map(line => "{line}\n") else panic("two lines")
+  before = header + pieces.map(piece => piece.text).join("")
+  io.save("log", before)
+
+  append("log", fill)
+  after = io.read_text("log")
+  expect after.starts_with(before) and last_row(after) == row
+
+  // A log that a strict reader took is still taken, with the same cells.
+  earlier_rows = csv.rows(before, ',') catch _ { return }
+  expect csv.rows(after, ',') == earlier_rows + csv.rows(row, ',')
+}
