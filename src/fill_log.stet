@@ -1,6 +1,7 @@
 // The log of finished fills, which is a CSV file with a row for each.
 import csv
 import io
+import system
 import time
 import ./gas { Bar, Gas, Mix }
 import ./instructions { instructions_for }
@@ -38,17 +39,24 @@ pub fn append(path: Path, fill: Fill) {
 }
 
 // A power cut can tear a row inside its quotes, and a reader would then take the next fill for part
-// of that cell. This relies on each row being one line.
+// of that cell.
 fn close_torn_cell(path: Path) {
   if io.stat(path)?.kind != :file { return }
 
   var log = io.open_appender(path)
-  contents = log.file.read_all()
-  unfinished_line = contents[(contents.find_last('\n') else -1) + 1..]
-  if unfinished_line.count(byte => byte == '"') % 2 == 1 {
+  if ends_inside_quotes(log.file.read_all()) {
     log.add("\"\n")
     log.sync()
   }
+}
+
+// Counting quotes won't do, since a log that's been edited may have one as text, as in 7" stage.
+fn ends_inside_quotes(contents: [u8]) -> Bool {
+  var scanner = csv.Repairer.new(',', csv.Leniency { quotes: :allow_stray }, system.no_limit)
+  var repaired = List<u8>()
+  scanner.add(contents, edit repaired)
+  scanner.add("\n", edit repaired)  // This settles whether a last quote is the first of a pair.
+  scanner.is_in_quotes()
 }
 
 // Each column's name, with its value for this fill.
