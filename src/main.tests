@@ -2,8 +2,8 @@
 import csv
 import extra/tui
 import server/scenarios {
-  HostProcess, becomes_true, check_concurrent, main_host, power_loss, read_file, run_command,
-  start_command, write_file,
+  HostProcess, becomes_true, check_concurrent, main_host, power_loss, read_file, read_file_bytes,
+  run_command, start_command, write_file,
 }
 import ./blender { Cylinder, follow, from_tenths }
 import ./gas { Mix, parse_mix }
@@ -438,6 +438,38 @@ test "a fill has its own row after the log was edited by hand" with scenarios {
     write_file("fills.csv", "{log.trim_end()}{ending}")
     expect reply_to("log\nB\n\n").contains("The fill is logged.")
     expect logged("fills.csv", "cylinder") == ["A", "B"]
+  })
+}
+
+test "a fill follows the log's columns after one has been added" with scenarios {
+  with_tool(() => {
+    _ = output_for("{top_up}log\nA\n\n")
+    log = read_file("fills.csv") else panic("A was logged")
+    write_file("fills.csv", log.replace(",cylinder,", ",cylinder,owner,").replace(",A,", ",A,Bo,"))
+    _ = output_for("{top_up}log\nB\n\n")
+    rows = csv.rows(read_file("fills.csv") else "", ',')
+    helium = rows[0].find("helium_bar") else panic("the column is still there")
+    expect rows[2][helium] == "76.4"
+    expect logged("fills.csv", "owner") == ["Bo", ""]
+  })
+}
+
+test "a header that was torn is finished before the next fill" with scenarios {
+  with_tool(() => {
+    write_file("fills.csv", "time,cyli")
+    _ = output_for("{top_up}log\nA\n\n")
+    expect logged("fills.csv", "cylinder") == ["A"]
+  })
+}
+
+test "a file that isn't a log is left alone, and the fill isn't said to be logged" with scenarios {
+  with_tool(() => {
+    workbook = concat(["PK", [3, 4, 0xff], "xl/workbook.xml"])
+    write_file("fills.xlsx", workbook)
+    finished = run_command("--log fills.xlsx", "{top_up}log\nA\n\n")
+    expect not finished.stdout.contains("The fill is logged.")
+    expect finished.exit_code == 1 and finished.stderr.contains("the fill wasn't logged")
+    expect read_file_bytes("fills.xlsx") == workbook
   })
 }
 
