@@ -108,3 +108,61 @@ test "whatever follows the header, a fill is the next row and the rest is kept" 
   earlier_rows = csv.rows(before, ',') catch _ { return }
   expect csv.rows(after, ',') == earlier_rows + csv.rows(row, ',')
 }
+
+// Returns the values in these columns of the log's last row, as a reader finds them by name.
+fn last_values(names: [Text]) -> List<Text> {
+  rows = csv.rows(io.read_text("log"), ',')
+  row = rows[rows.size - 1]
+  expect row.size == rows[0].size
+  names.map(name => row[rows[0].find(name) else panic("no such column")])
+}
+
+type Column = Int where 0 <= it <= 20
+type ColumnEdit = add(Column) | move(from: Column, to: Column) | remove(Column)
+type ColumnEdits = List<ColumnEdit> where it.size <= 4
+
+test "however the columns are edited, each value is under its own name or nothing is written" (
+  edits: ColumnEdits,
+  is_from_excel: Bool,
+) with Fs, Disk, FileInfo, FileControl = FakeDisk.new() {
+  fill = fill_of(top_up(15, "50/10", "32/20", 20), "A", parse_mix("33/19"))
+  append("log", fill)
+  [names, values] = csv.rows(io.read_text("log"), ',') else panic("a header and a row")
+
+  var columns = copy names
+  for index, change in edits {
+    match change {
+      :add(at) => columns.insert(at % (columns.size + 1), "note,\n{index}")
+      :move(from, to) => columns.swap(from % columns.size, to % columns.size)
+      :remove(at) => _ = columns.remove(at % columns.size)
+    }
+  }
+
+  var writer = csv.Writer.for_programs(',', if is_from_excel { :crlf } else { :lf })
+  writer.write_row(columns)
+  before = "{if is_from_excel { "\u{feff}" } else { "" }}{writer.take_text()}"
+  io.save("log", before)
+
+  if names.all(name => columns.has(name)) {
+    append("log", fill)
+    expect last_values(names) == values
+  } else {
+    expect append("log", fill) fails _
+    expect io.read_text("log") == before
+  }
+}
+
+test "a log that's blank, or whose first write was torn at any byte, gets a whole header"
+    with Fs, Disk, FileInfo, FileControl = FakeDisk.new() {
+  fill = fill_of(top_up(8, "21/35", "18/45", 20), "A", none)
+  append("log", fill)
+  whole = io.read_text("log")
+  [names, values] = csv.rows(whole, ',') else panic("a header and a row")
+
+  blank = each("", "\n", "\u{feff}", "\u{feff}\r\n")
+  for size in 0..whole.size {
+    io.save("log", "{blank}{whole.first_bytes(size)}")
+    append("log", fill)
+    expect last_values(names) == values
+  }
+}
