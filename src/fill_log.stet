@@ -1,10 +1,9 @@
 // The log of finished fills, which is a CSV file with a row for each.
-import csv
 import io
-import system
 import time
 import ./gas { Bar, Gas, Mix }
 import ./instructions { instructions_for }
+import ./log_text { Cell, header_line, row_line, text_to_add }
 import ./oxygen { is_ever_too_rich }
 import ./plan { Plan, tenths_of }
 import ./worksheet { final_mix }
@@ -28,39 +27,46 @@ pub fn Fill.is_off_target(self) -> Bool {
 
 pub fn append(path: Path, fill: Fill) {
   // It writes the row at most once, and only succeeds if that write does.
-  claim io.append_lines.calls.size <= 1
-  claim succeeds == io.append_lines returned _
-  claim never uses files except [io.append_lines, close_torn_cell]
+  claim io.append_lines.calls.size + append_to_file.calls.size <= 1
+  claim succeeds == (io.append_lines returned _ or append_to_file returned _)
+  claim never uses files except [io.append_lines, append_to_file, is_stream]
 
-  close_torn_cell(path)
   cells = cells_of(fill)
-  header = csv_line(cells.map(((name, _)) => Text(name)))
-  io.append_lines(path, csv_line(cells.map(((_, value)) => value)), header)
-}
-
-// A power cut can tear a row inside its quotes, and a reader would then take the next fill for part
-// of that cell.
-fn close_torn_cell(path: Path) {
-  if io.stat(path)?.kind != :file { return }
-
-  var log = io.open_appender(path)
-  if ends_inside_quotes(log.file.read_all()) {
-    log.add("\"\n")
-    log.sync()
+  if is_stream(path) {
+    io.append_lines(path, row_line(cells), header_line(cells))
+  } else {
+    append_to_file(path, cells)
   }
 }
 
-// Counting quotes won't do, since a log that's been edited may have one as text, as in 7" stage.
-fn ends_inside_quotes(contents: [u8]) -> Bool {
-  var scanner = csv.Repairer.new(',', csv.Leniency { quotes: :allow_stray }, system.no_limit)
-  var repaired = List<u8>()
-  scanner.add(contents, edit repaired)
-  scanner.add("\n", edit repaired)  // This settles whether a last quote is the first of a pair.
-  scanner.is_in_quotes()
+// Standard output and standard error count even when they're sent to a file.
+fn is_stream(path: Path) -> Bool {
+  claim never uses files except [io.stat]
+
+  path.display() is "/dev/stdout" | "/dev/stderr" or (io.stat(path)?.kind else :file) != :file
+}
+
+// It reads and writes in one turn, so that another console can't change the log in between.
+fn append_to_file(path: Path, cells: [Cell]) {
+  // It writes at most once, and only succeeds if that write has then been synced.
+  claim io.Appender.add.calls.size <= 1
+  claim before io.Appender.sync(_) { io.Appender.add returned _ }
+  claim succeeds == io.Appender.sync returned _
+  claim never uses files except [
+    io.open_appender,
+    io.File.read_all,
+    io.Appender.add,
+    io.Appender.sync,
+  ]
+
+  var log = io.open_appender(path)
+  text = text_to_add(log.file.read_all(), cells)
+  log.add(text)
+  log.sync()
 }
 
 // Each column's name, with its value for this fill.
-fn cells_of(fill: Fill) -> List<(Str, Text)> {
+fn cells_of(fill: Fill) -> List<Cell> {
   plan = fill.plan
   job = plan.job
   [
@@ -100,10 +106,4 @@ fn warnings(fill: Fill) -> Text {
   if instructions_for(fill.plan).any(each => each.has_warning) { found.push("oxygen above limit") }
   if fill.is_off_target() { found.push("analysed mix off target") }
   found.join("; ")
-}
-
-fn csv_line(cells: [Text]) -> Text {
-  var writer = csv.Writer.for_people(',', line_ending: :lf)
-  writer.write_row(cells)
-  writer.take_text()
 }

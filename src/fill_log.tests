@@ -1,6 +1,8 @@
+import csv
 import system { FakeDisk }
 import ./gas { parse_mix }
 import ./job { Job }
+import ./log_text { NotALog }
 import ./plan { make_plan }
 import ./samples { top_up }
 
@@ -147,7 +149,7 @@ test "however the columns are edited, each value is under its own name or nothin
     append("log", fill)
     expect last_values(names) == values
   } else {
-    expect append("log", fill) fails _
+    expect append("log", fill) fails NotALog { .. }
     expect io.read_text("log") == before
   }
 }

@@ -468,7 +468,11 @@ test "a file that isn't a log is left alone, and the fill isn't said to be logge
     write_file("fills.xlsx", workbook)
     finished = run_command("--log fills.xlsx", "{top_up}log\nA\n\n")
     expect not finished.stdout.contains("The fill is logged.")
-    expect finished.exit_code == 1 and finished.stderr.contains("the fill wasn't logged")
+    expect finished.exit_code == 1
+    expect finished.stderr.lines() == [
+      "trimix: the fill wasn't logged: the first row of fills.xlsx has no column called time",
+      "Mend that row or move the file away, and then log the fill again.",
+    ]
     expect read_file_bytes("fills.xlsx") == workbook
   })
 }

@@ -6,6 +6,7 @@ import ./dialog { Dialog, confirm, say }
 import ./entry { choose_order, enter_analysis, enter_job, reenter_figure, with_figure }
 import ./fill_log { Fill }
 import ./job { Job }
+import ./log_text { NotALog }
 import ./plan { Plan, make_plan }
 import ./worksheet
 
@@ -14,7 +15,7 @@ type Session { job: Job, plan: Plan? }
   // A plan never outlives the figures that it was made for.
   claim if @plan is some(plan) { plan.job == @job }
 
-type NotLogged { cause: io.Error }
+type NotLogged { reason: Text, advice: Text }
 
 // Returns whether every write to the log succeeded.
 pub fn run(log: Path) -> Bool {
@@ -56,10 +57,7 @@ pub fn run(log: Path) -> Bool {
       :action(:order) => session = planned(Job { ..job, order: choose_order(job.order) })
       :action(:plan) => session = planned(job)
       :action(:log) => session.log_fill(edit dialog, log) catch NotLogged(failure) {
-        io.print_error(
-          "trimix: the fill wasn't logged: {failure.cause}\n"
-            + "A failing disk may still have kept its row, so look before you log it again."
-        )
+        io.print_error("trimix: the fill wasn't logged: {failure.reason}\n{failure.advice}")
         is_log_sound = false
       }
       :action(:new) => session = planned(enter_job(edit dialog))
@@ -100,7 +98,19 @@ fn Session.log_fill(edit self, edit dialog: Dialog, log: Path) {
     Console.print("WARNING: the analysed mix isn't within {@job.tolerance} of {@job.target}.")
   }
 
-  fill_log.append(log, fill) catch cause { fail NotLogged { cause } }
+  fill_log.append(log, fill) catch cause {
+    fail match cause {
+      io.Error(error) => NotLogged {
+        reason: "{error}",
+        advice: "A failing disk may still have kept its row, so look before you log it again.",
+      }
+      NotALog(file) => NotLogged {
+        reason: "the first row of {log} has no column called {file.missing_column}",
+        advice: "Mend that row or move the file away, and then log the fill again.",
+      }
+    }
+  }
+
   @plan = none
   Console.print("The fill is logged.")
 }

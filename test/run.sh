@@ -21,6 +21,8 @@ printf '%s\n' 0 21/0 200 21/0 '' '' '' '' log A '' > answers
 expect_text out 'The fill is logged.'
 "$PROGRAM" --log /dev/stdout < answers | cat > out
 expect_text out ',A,200.0,0.0,'
+"$PROGRAM" --log /dev/stdout < answers > out
+expect_text out ',A,200.0,0.0,'
 
 # A log that can't be written.
 code=0
