@@ -168,3 +168,15 @@ test "a log that's blank, or whose first write was torn at any byte, gets a whol
     expect last_values(names) == values
   }
 }
+
+test "a write that can't be synced or taken back doesn't cost the next fill"
+    with Fs, Disk, FileInfo, FileControl = FakeDisk.new() {
+  job = top_up(8, "21/35", "18/45", 20)
+  Fs.failing_changes = [each(0..8), 0]  // Two changes in a row fail.
+  append("log", fill_of(job, "A", none)) catch io.Error(_) {}
+
+  Fs.failing_changes = []
+  append("log", fill_of(job, "B", none))
+  Disk.restart(each(0..4))
+  expect io.read_text("log").contains(",B,")
+}
