@@ -393,26 +393,22 @@ test "the least bleed-down can be declined" with scenarios {
   })
 }
 
-// Returns the cylinder in each of the log's rows, other than one that's torn.
-fn cylinders_in_whole_rows() -> List<Text> {
-  text = read_file("fills.csv") else return []
-  rows = csv.rows(csv.repair(text, ',', csv.Leniency { quotes: :allow_bare }), ',')
-  rows[1..].filter(row => row.size == rows[0].size).map(row => row[1])
-}
-
-test "whatever fails during a write, a fill that's said to be logged is there once" with scenarios {
+test "whatever fails during a write, the log has only whole rows and loses none" with scenarios {
+  earlier = List.filled(each(0, 1), Text("A"))
   with_tool(() => {
-    _ = output_for("{top_up}log\nA\n\n")
+    for name in earlier { _ = output_for("{top_up}log\n{name}\n\n") }
     finished = simulate(() => run_command("", "{top_up}log\nB\n\n"))
     _ = output_for("{top_up}log\nC\n\n")
     power_loss()
 
+    // This reader is strict, so it refuses a log that has a part of a row.
+    cylinders = logged("fills.csv", "cylinder")
     if finished.stdout.contains("The fill is logged.") {
-      expect cylinders_in_whole_rows() == ["A", "B", "C"]
+      expect cylinders == earlier + ["B", "C"]
     } else {
-      // A crash, or a disk that also fails as the write is taken back, can leave the row.
+      // A crash or a failure that comes just after the write can leave the row.
       expect finished.exit_code != 0
-      expect cylinders_in_whole_rows() is ["A", "C"] | ["A", "B", "C"]
+      expect cylinders == earlier + ["C"] or cylinders == earlier + ["B", "C"]
 
       // Only the exit code tells of it if standard error fails too. Answers that can't be read have
       // a message of their own.
