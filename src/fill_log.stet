@@ -27,15 +27,20 @@ pub fn Fill.is_off_target(self) -> Bool {
 
 pub fn append(path: Path, fill: Fill) {
   // It writes the row at most once, and only succeeds if that write does.
-  claim io.append_lines.calls.size + append_to_file.calls.size <= 1
-  claim succeeds == (io.append_lines returned _ or append_to_file returned _)
-  claim never uses files except [io.append_lines, append_to_file, is_stream]
+  claim io.append_lines.calls.size + io.update.calls.size <= 1
+  claim succeeds == (io.append_lines returned _ or io.update returned _)
+  claim never uses files except [io.append_lines, io.update, is_stream]
 
   cells = cells_of(fill)
   if is_stream(path) {
     io.append_lines(path, row_line(cells), header_line(cells))
   } else {
-    append_to_file(path, cells)
+    // The file is replaced whole. Adding to it in place could leave a part of a row, or one that
+    // failed to sync and so takes the next with it.
+    io.update(path, found => {
+      contents = found else []
+      concat([contents, text_to_add(contents, cells)])
+    })
   }
 }
 
@@ -44,25 +49,6 @@ fn is_stream(path: Path) -> Bool {
   claim never uses files except [io.stat]
 
   path.display() is "/dev/stdout" | "/dev/stderr" or (io.stat(path)?.kind else :file) != :file
-}
-
-// It reads and writes in one turn, so that another console can't change the log in between.
-fn append_to_file(path: Path, cells: [Cell]) {
-  // It writes at most once, and only succeeds if that write has then been synced.
-  claim io.Appender.add.calls.size <= 1
-  claim before io.Appender.sync(_) { io.Appender.add returned _ }
-  claim succeeds == io.Appender.sync returned _
-  claim never uses files except [
-    io.open_appender,
-    io.File.read_all,
-    io.Appender.add,
-    io.Appender.sync,
-  ]
-
-  var log = io.open_appender(path)
-  text = text_to_add(log.file.read_all(), cells)
-  log.add(text)
-  log.sync()
 }
 
 // Each column's name, with its value for this fill.

@@ -1,5 +1,5 @@
 // Lays a row out as CSV, to suit what's in the log already. That may have been edited in a
-// spreadsheet, or torn by a power cut.
+// spreadsheet, or cut short.
 import csv
 import system
 
