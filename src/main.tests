@@ -204,6 +204,15 @@ test "a terminal has line editing, a menu and a confirmation" with scenarios {
   })
 }
 
+test "typing oxygen helium air in the menu doesn't plan helium first" with scenarios {
+  with_tool(() => {
+    console = start_command("", has_terminal: true)
+    press(console, "80\r21/35\r232\r18/45\r\r\r\r", "Fill order")
+    console.type_text("oxygen helium air\r")
+    expect not becomes_true(1s, () => screen(console).contains("1. Add helium"))
+  })
+}
+
 test "a stray Enter on a terminal doesn't agree to a bleed-down" with scenarios {
   with_tool(() => {
     console = start_command("", has_terminal: true)
