@@ -213,6 +213,22 @@ test "typing oxygen helium air in the menu doesn't plan helium first" with scena
   })
 }
 
+test "gases that are typed in the menu give that fill order, or none" with scenarios {
+  order = each(Order.all)
+  gases = order.name.split('_').list()[..each(2, 3)]
+  between = each(" ", ", ", ",", "\r")
+  with_tool(() => {
+    console = start_command("", has_terminal: true)
+    press(console, "80\r21/35\r232\r18/45\r\r\r\r", "Fill order")
+    console.type_text("{gases.join(between)}\r")
+    if becomes_true(1s, () => screen(console).contains("Order: ")) {
+      expect screen(console).contains("Order:    {order}")
+    } else {
+      expect between != "\r"
+    }
+  })
+}
+
 test "a stray Enter on a terminal doesn't agree to a bleed-down" with scenarios {
   with_tool(() => {
     console = start_command("", has_terminal: true)
