@@ -8,6 +8,8 @@ import extra/prompt
 
 pub type Dialog { history: List<Text> }
 
+pub type Pick = picked(index: Size) | escaped | no_terminal
+
 pub fn Dialog.new() -> Dialog { Dialog { history: [] } }
 
 pub fn say(lines: [Text]) {
@@ -26,14 +28,12 @@ pub fn Dialog.ask(edit self, question: Str) -> Text {
   line.trim()
 }
 
-// Returns the index of a choice. It's `current` if the blender doesn't pick another.
-pub fn choose(question: Str, choices: [Text], current: Size) -> Size {
-  require current < choices.size
-
+// Shows a menu, whose first choice is the default.
+pub fn pick(question: Str, choices: [Text]) -> Pick {
   var menu = prompt.Menu.new(question, choices)
-  menu.set_cursor(current)
-  on_terminal(screen => with ScreenIo = screen { menu.select() else current })
-    else choose_plainly(question, choices, current)
+  on_terminal(screen => with ScreenIo = screen {
+    if menu.select() is some(index) { Pick.picked(index) } else { Pick.escaped }
+  }) else :no_terminal
 }
 
 // There's no default, so that a stray Enter doesn't decide.
@@ -56,7 +56,8 @@ fn ask_plainly(question: Str) -> Text {
   line.utf8_lossy().trim()
 }
 
-fn choose_plainly(question: Str, choices: [Text], current: Size) -> Size {
+// Returns the index of a choice. It's `current` if the blender doesn't give another.
+pub fn choose_by_number(question: Str, choices: [Text], current: Size) -> Size {
   for index, choice in choices { Console.print("  {index + 1}) {choice}") }
   loop {
     answer = ask_plainly("{question} [{current + 1}]:")

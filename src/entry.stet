@@ -1,6 +1,6 @@
 // Steps the blender through a job's figures.
-import ./dialog { Dialog, choose }
-import ./gas { BadEntry, Mix, parse_fill_pressure, parse_mix, parse_pressure, parse_share }
+import ./dialog { Dialog, choose_by_number, pick }
+import ./gas { BadEntry, Gas, Mix, parse_fill_pressure, parse_mix, parse_pressure, parse_share }
 import ./job { Job, Order, usual_oxygen_limit, usual_tolerance }
 
 pub table Figure | question: Str {
@@ -56,8 +56,27 @@ pub fn reenter_figure(edit dialog: Dialog, job: Job, figure: Figure) -> Job {
   ask_for(edit dialog, figure.question, current, text => with_figure(job, figure, text))
 }
 
+// Each menu picks one gas. A menu of whole orders couldn't tell them apart as the blender types,
+// since its search takes the words in any order.
 pub fn choose_order(current: Order) -> Order {
-  Order.all[choose("Fill order", Order.all.map(order => "{order}"), Int(current))]
+  var gases: List<Gas> = [current.first, current.second, current.third]
+  for place, name in ["first", "second"] {
+    match pick("Fill order, {name} gas:", gases[place..].map(gas => "{gas}")) {
+      :picked(index) => {
+        gas = gases.remove(place + index)
+        gases.insert(place, gas)
+      }
+      :escaped => return current
+      :no_terminal => return choose_order_by_number(current)
+    }
+  }
+
+  Order.all.first_where(order => order.first == gases[0] and order.second == gases[1])
+    else panic("every order of the gases is listed")
+}
+
+fn choose_order_by_number(current: Order) -> Order {
+  Order.all[choose_by_number("Fill order", Order.all.map(order => "{order}"), Int(current))]
 }
 
 // Returns none if the fill hasn't been analysed.

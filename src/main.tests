@@ -189,13 +189,14 @@ fn press(console: HostProcess, keys: Str, expected: Str) {
 test "a terminal has line editing, a menu and a confirmation" with scenarios {
   with_tool(() => {
     console = start_command("", has_terminal: true)
-    press(console, "159\u{7f}0\r10/70\r200\r21/35\r\r\r\r", "air, oxygen, helium")
-    press(console, "\u{1b}[B\r", "Bleed down to 101.4 bar?")
+    press(console, "159\u{7f}0\r10/70\r200\r21/35\r\r\r\r", "first gas")
+    press(console, "\u{1b}[B\r", "second gas")
+    press(console, "\r", "Bleed down to 101.4 bar?")
     press(console, "y\r", "2. Add oxygen to ")
     expect screen(console).contains("Order:    oxygen, helium, air")
 
     // Esc leaves the order as it was.
-    press(console, "order\r", "air, oxygen, helium")
+    press(console, "order\r", "> oxygen")
     console.type_text("\u{1b}[B\u{1b}")
     expect becomes_true(1s, () => screen(console).count("Order:    oxygen, helium, air") == 2)
     press(console, "n\r", "declined")
@@ -229,10 +230,25 @@ test "gases that are typed in the menu give that fill order, or none" with scena
   })
 }
 
+test "Enter at both menus keeps the fill order, and so does Esc at the second" with scenarios {
+  order = each(Order.all)
+  (first_key, second_key) = each(("\r", "\r"), ("\u{1b}[B\r", "\u{1b}"))
+  with_tool(() => {
+    console = start_command("", has_terminal: true)
+    press(console, "80\r21/35\r232\r18/45\r\r\r\r{order.first}\r{order.second}\r", "Command")
+    press(console, "order\r", "> {order.first}")
+    console.type_text(first_key)
+    expect becomes_true(1s, () => screen(console).count("second gas") == 2)
+    console.type_text(second_key)
+    expect becomes_true(1s, () => screen(console).count("Order:    {order}") == 2)
+  })
+}
+
 test "a stray Enter on a terminal doesn't agree to a bleed-down" with scenarios {
   with_tool(() => {
     console = start_command("", has_terminal: true)
-    press(console, "150\r10/70\r200\r21/35\r\r\r\r", "air, oxygen, helium")
+    press(console, "150\r10/70\r200\r21/35\r\r\r\r", "first gas")
+    press(console, "\r", "second gas")
     press(console, "\r", "Bleed down to 101.4 bar?")
     console.type_text("\r")
     expect not becomes_true(1s, () => screen(console).contains("Command"))
