@@ -180,3 +180,9 @@ test "a write that can't be synced or taken back doesn't cost the next fill"
   Disk.restart(each(0..4))
   expect io.read_text("log").contains(",B,")
 }
+
+test "a carriage return in a cylinder's name becomes a space"
+    with Fs, Disk, FileInfo, FileControl = FakeDisk.new() {
+  append("log", fill_of(top_up(8, "21/35", "18/45", 20), "Twin\r12", none))
+  expect last_values(["cylinder"]) == ["Twin 12"]
+}
