@@ -186,3 +186,13 @@ test "a carriage return in a cylinder's name becomes a space"
   append("log", fill_of(top_up(8, "21/35", "18/45", 20), "Twin\r12", none))
   expect last_values(["cylinder"]) == ["Twin 12"]
 }
+
+test "a name loses each of Unicode's line breaks to a space, and keeps every other character" {
+  plan = make_plan(top_up(8, "21/35", "18/45", 20))
+  for code in 0..0x3000 {
+    char = Char.of(u32(code)) else panic("the surrogates are higher")
+    is_break = code is 0x0a..=0x0d | 0x85 | 0x2028 | 0x2029
+    cells = cells_of(Fill { plan, cylinder: "A{char}B", analysed: none, finished: Moment.epoch() })
+    expect cells[1] == ("cylinder", if is_break { "A B" } else { "A{char}B" })
+  }
+}
