@@ -57,7 +57,7 @@ fn cells_of(fill: Fill) -> List<Cell> {
   job = plan.job
   [
     ("time", time.format(fill.finished)),
-    ("cylinder", fill.cylinder.replace("\n", " ")),
+    ("cylinder", on_one_line(fill.cylinder)),
     ("working_bar", "{job.working_pressure}"),
     ("start_bar", "{job.pressure}"),
     ("start_mix", "{job.mix}"),
@@ -74,6 +74,16 @@ fn cells_of(fill: Fill) -> List<Cell> {
     ("oxygen_limit", "{job.oxygen_limit}"),
     ("warnings", warnings(fill)),
   ]
+}
+
+fn on_one_line(text: Str) -> Text {
+  var line = ""
+  for char in text.chars {
+    is_break = char is '\n'..='\r' | '\u{85}' | '\u{2028}' | '\u{2029}'
+    line.push_char(if is_break { ' ' } else { char })
+  }
+
+  line
 }
 
 fn added(plan: Plan, gas: Gas) -> Bar {
