@@ -13,8 +13,8 @@ It treats the gases as ideal and at one temperature. **Analyse every fill before
     tmp/trimix
 
 It asks for each figure in turn. Pressures are in bar, and a mix is oxygen/helium, such as `18/45`,
-or `32/0` for nitrox. Enter by itself takes the value in brackets. A terminal gets line editing and
-a menu for the fill order, and a pipe gives one answer on each line:
+or `32/0` for nitrox. Enter by itself takes the value in brackets. A terminal gets line editing, and
+menus for the first and second gas of the fill order. A pipe gives one answer on each line:
 
     printf '%s\n' 150 10/70 232 21/35 '' '' '' 1 y log 'Twin 12' 21.1/35.3 | tmp/trimix
 
@@ -39,6 +39,9 @@ After a plan, it takes commands:
 | `new` | Starts on another cylinder |
 | `help`, `quit` | Lists the commands with the current figures, or leaves |
 
+You can add columns to the log or move them, as long as its first row keeps all of the console's own
+column names and it's saved with commas.
+
 It exits with 1 if it was stopped in the middle of a question or any write to the log failed, and
 with 2 for a wrong option.
 
@@ -46,7 +49,7 @@ with 2 for a wrong option.
 For ideal gases, and any figures that the console accepts.
 
 **The plan**
-- No addition is negative, and no step goes above the working pressure.
+- No addition is negative, and no step ends above the working pressure.
 - The steps are in your order and end at your fill pressure, with oxygen and helium both within the
   tolerance.
 - If any bleed-down and additions in tenths of a bar reach the target within the working pressure,
@@ -78,14 +81,17 @@ Pressures and percentages are whole tenths by their type. What you type is refus
 range, and unless a mix adds up to 100% or less.
 
 ## What's only tested
-- Reading what you type, on a terminal and from a pipe, and the exit codes.
+- Reading what you type, on a terminal and from a pipe, and the exit codes. That includes which fill
+  order you chose.
 - The rest of what's printed: the job's figures, the size of each step, the mix after it, the result
   and the reasons for no plan. A model blender follows the printed lines a tenth of a bar at a time,
   for generated jobs and for edge cases in all six orders, and each line has to match what happened.
 - Which value goes in which column of the log, against that same blender.
-- That no later command brings back a plan that has been logged, on generated lists of commands.
+- That a fill can't be logged again until a plan has been shown again, on generated lists of
+  commands. `plan` and then `log` does add a second row.
 - The choice of the closest plan among those that bleed the least, against a search of every plan at
   small pressures.
+- That a log which has been edited or cut short keeps what it had, and gets the fill as its next
+  row, with each value under its own column's name.
 - The log after a full or failing disk, a kill or a power cut, and with two consoles. A fill that's
-  said to be logged is there once. One that isn't may have left its row, or a part of it, which a
-  strict CSV reader will refuse until you delete it.
+  said to be logged is there once. One that isn't may have left its whole row, but never a part.
