@@ -15,6 +15,9 @@ import ./samples { Blend, edge_jobs }
 const top_up = "80\n21/35\n232\n18/45\n\n\n\n\n"
 const needs_bleed = "150\n10/70\n200\n21/35\n\n\n\n\n"
 
+// The example in README.md, as far as its yes to a bleed-down from 150 to 117.6 bar.
+const agreed = "150\n10/70\n232\n21/35\n\n\n\n1\ny\n"
+
 fn with_tool(scene: fn()) { scenarios.run(main, autostart: false, scene) }
 
 // Returns what a session prints, which has to end well.
@@ -111,9 +114,9 @@ test "input that ends at a question is a failure" with scenarios {
   })
 }
 
-// Returns what's printed in answer to these lines, once the usual job has been planned.
-fn reply_to(lines: Str) -> Text {
-  output_for("{top_up}{lines}").strip_prefix(output_for(top_up)) else panic("both begin the same")
+// Returns what's printed in answer to these lines, once the opening's job has been planned.
+fn reply_to(lines: Str, opening: Str = top_up) -> Text {
+  output_for("{opening}{lines}").strip_prefix(output_for(opening)) else panic("both begin the same")
 }
 
 // Returns the last worksheet in a session's output.
@@ -431,6 +434,39 @@ test "the least bleed-down can be declined" with scenarios {
       "Bleed down to 101.4 bar? [y/n]\nNo plan: the bleed-down was declined.\n\nCommand"
     )
     expect output.contains("There's no plan to log.")
+  })
+}
+
+// Returns where each logged fill started, what it bled off and how much helium it added.
+fn logged_amounts() -> List<List<Text>> {
+  ["start_bar", "bled_bar", "helium_bar"].map(column => logged("fills.csv", column))
+}
+
+test "a replan after a bleed-down doesn't count on the gas that's gone" with scenarios {
+  expected = """
+    You agreed to bleed down from 150.0 to 117.6 bar, so read the gauge again.
+    Cylinder pressure now (bar):
+
+    Cylinder: 117.6 bar of 10.0/70.0, working pressure 232.0 bar
+    Target:   232.0 bar of 18.0/45.0, tolerance 0.5
+    Order:    helium, oxygen, air, with an oxygen limit of 40.0%
+
+    1. Add helium to 139.7 bar (+22.1), giving 8.4/74.7
+    2. Add oxygen to 153.1 bar (+13.4), giving 16.4/68.2
+    3. Add air to 232.0 bar (+78.9), giving 18.0/45.0
+    Result: 232.0 bar of 18.0/45.0. Analyse it before use.
+
+    Command (or help):
+    Cylinder's name or serial number:
+    Analysed mix (oxygen/helium %) [none]:
+    The fill is logged.
+
+    Command (or help):
+
+    """
+  with_tool(() => {
+    expect reply_to("target 18/45\n117.6\nlog\nTwin 12\n\n", agreed) == expected
+    expect logged_amounts() == [["117.6"], ["0.0"], ["22.1"]]
   })
 }
 
