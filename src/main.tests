@@ -6,7 +6,7 @@ import server/scenarios {
   run_command, start_command, write_file,
 }
 import ./blender { Cylinder, follow, from_tenths }
-import ./gas { Mix, parse_mix }
+import ./gas { Bar, Mix, parse_mix }
 import ./job { Job, Order }
 import ./plan { Plan, make_plan }
 import ./samples { Blend, edge_jobs }
@@ -570,6 +570,7 @@ test "a wrong option is refused before any question" with scenarios {
 
 type Move =
   | pressure
+  | ask_pressure
   | mix
   | working
   | target
@@ -582,7 +583,9 @@ type Move =
   | typo
   | log
 
-data Turn { move: Move, is_high: Bool, agrees: Bool }
+// `gauge` is the blender's answer, if the turn asks for the pressure.
+data Turn { move: Move, is_high: Bool, agrees: Bool, gauge: Gauge }
+type Gauge = Bar where 0 <= it <= 30
 type Turns = List<Turn> where it.size <= 16
 
 // Makes the change in the model, and returns what the blender types for it. Each figure has two
@@ -598,11 +601,12 @@ fn Turn.apply_to(self, edit job: Job) -> Text {
     :limit => job.oxygen_limit = if @is_high { 100 } else { 21 }
     :order => job.order = if @is_high { :air_oxygen_helium } else { :oxygen_helium_air }
     :new => job = small_job
-    :plan | :typo | :log => {}
+    :ask_pressure | :plan | :typo | :log => {}
   }
 
   match @move {
     :pressure => "pressure {job.pressure}\n"
+    :ask_pressure => "pressure\n"
     :mix => "mix {job.mix}\n"
     :working => "working {job.working_pressure}\n"
     :target => "target\n{job.target}\n"
@@ -625,10 +629,20 @@ const small_job = Job {
   fill_pressure: 20,
 }
 
-test "any sitting logs just the plans that were shown and agreed to, once each" (turns: Turns)
+fn cylinder_line(job: Job) -> Text {
+  "Cylinder: {job.pressure} bar of {job.mix}, working pressure {job.working_pressure} bar"
+}
+
+fn is_about_cylinder(line: Str) -> Bool {
+  line.starts_with("Cylinder: ") or line.starts_with("You agreed")
+}
+
+test "any sitting plans from the gauge, and logs each plan that was agreed to once" (turns: Turns)
     with scenarios {
   var job = small_job, can_log = true, input = answers_for(small_job), fills = List<Job>()
-  for turn in turns + [Turn { move: :log, is_high: true, agrees: true }] {
+  var reminder: Text? = none
+  var cylinder_lines: List<Text> = [cylinder_line(job)]
+  for turn in turns + [Turn { move: :log, is_high: true, agrees: true, gauge: 0 }] {
     input.add(turn.apply_to(edit job))
     if turn.move is :log {
       if can_log {
@@ -638,10 +652,24 @@ test "any sitting logs just the plans that were shown and agreed to, once each" 
 
       can_log = false
     } else if turn.move is not :typo {
+      if turn.move is :pressure | :new { reminder = none }
+      if reminder is some(line) { cylinder_lines.push(line) }
+      if reminder is not none or turn.move is :ask_pressure {
+        job.pressure = turn.gauge
+        input.add("{turn.gauge}\n")
+      }
+
+      reminder = none
+      cylinder_lines.push(cylinder_line(job))
       plan: Plan? = some(make_plan(job)) catch _ { none }
       is_asked = plan is some(found) and found.kept < job.pressure
       if is_asked {
         input.add(if turn.agrees { "y\n" } else { "n\n" })
+      }
+
+      if is_asked and turn.agrees and plan is some(found) {
+        reminder = "You agreed to bleed down from {job.pressure} to {found.kept} bar, "
+          + "so read the gauge again."
       }
 
       can_log = plan is not none and (turn.agrees or not is_asked)
@@ -650,6 +678,7 @@ test "any sitting logs just the plans that were shown and agreed to, once each" 
 
   with_tool(() => {
     output = output_for(input)
+    expect output.lines().filter(is_about_cylinder).map(line => Text(line)) == cylinder_lines
     expect not output.contains("That isn't a command.") and not output.contains("Enter y or n.")
     expect output.count("The fill is logged.") == fills.size
     expect logged("fills.csv", "start_bar") == fills.map(fill => "{fill.pressure}")

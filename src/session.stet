@@ -5,6 +5,7 @@ import ./command { describe_commands, parse_command }
 import ./dialog { Dialog, confirm, say }
 import ./entry { choose_order, enter_analysis, enter_job, reenter_figure, with_figure }
 import ./fill_log { Fill }
+import ./gas { Pressure, parse_pressure }
 import ./job { Job }
 import ./log_text { NotALog }
 import ./plan { Plan, make_plan }
@@ -17,6 +18,16 @@ type Session { job: Job, plan: Plan? }
 
 type NotLogged { reason: Text, advice: Text }
 
+// Whether every yes to a bleed-down has been followed by a reading of the cylinder's pressure.
+spec fn is_gauge_read() -> Bool {
+  after confirm returned true { parse_pressure returned _ }
+}
+
+// Whether each reading was either this pressure, or was followed by another.
+spec fn is_last_reading(pressure: Pressure) -> Bool {
+  after parse_pressure returned reading { reading == pressure or parse_pressure returned _ }
+}
+
 // Returns whether every write to the log succeeded.
 pub fn run(log: Path) -> Bool {
   // The log only ever gets the plan that was last shown, and a write that fails is never forgotten.
@@ -24,6 +35,16 @@ pub fn run(log: Path) -> Bool {
 
   claim never uses files except [fill_log.append]
   claim if succeeds { result == fill_log.append never failed }
+
+  // After a yes to a bleed-down, nothing is planned until the pressure has been given again, and
+  // every plan starts from the last pressure that was given.
+  claim before make_plan(job) { is_gauge_read() and is_last_reading(job.pressure) }
+  claim never uses worksheet.describe_steps except [propose_plan]
+
+  // Until then, the old pressure isn't offered as a default.
+  claim before entry.ask_for(_, question, default) {
+    if question == entry.Figure.pressure.question and default is not none { is_gauge_read() }
+  }
 
   var dialog = Dialog(), is_log_sound = true
   Console.print("Trimix top-up console. Enter by itself takes the value in [brackets].")
