@@ -10,9 +10,6 @@ SPEC.md is silent on these. Each says what the program does until the owner deci
   the atmosphere that a gauge doesn't show takes README.md's example to 35.6% helium, which is
   outside the tolerance. To bleed less it may also put helium in nitrox: 150 bar of 50/0 becomes
   32.5/0.5 for a target of 32/0. It could aim for the target itself, and bleed a little more.
-- **After a yes to a bleed-down, what does a replan start from?** The pressure that was entered. A
-  blender who has already bled the gas has to change `pressure` too, or the new plan counts on gas
-  that's gone. It could ask for the pressure again.
 - **Should a cylinder that's already above its working pressure have a warning?** It has none, and
   just gets a bleed-down.
 - **Who states the tolerance?** The blender does. It's in percentage points, is the same for oxygen
@@ -36,6 +33,8 @@ SPEC.md is silent on these. Each says what the program does until the owner deci
 4. I never bleed off more than I have to, and I'm only told that a mix is out of reach if it is.
 5. I'm warned of every step in which the oxygen is above my equipment's limit.
 6. The log gets the plan that I was last shown, once, and I'm told if it couldn't be saved.
+7. Once I've said yes to a bleed-down, I'm never shown another plan until I've given the pressure
+   again, and that plan starts from the pressure that I gave.
 
 ## Other rules
 - Of the plans that bleed the least, the closest in helium is chosen, and then the closest in oxygen.

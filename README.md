@@ -39,6 +39,13 @@ After a plan, it takes commands:
 | `new` | Starts on another cylinder |
 | `help`, `quit` | Lists the commands with the current figures, or leaves |
 
+After a yes to a bleed-down, the console can't know whether you've bled yet. So the next replan
+first asks for the cylinder's pressure, with no default, even if the fill has been logged. Read the
+gauge and enter what it shows. `pressure 117.6` gives that reading too, and `new` forgets the yes.
+
+**The console doesn't know of gas that you've added.** To replan once you've added any, analyse the
+cylinder and change both `pressure` and `mix`.
+
 You can add columns to the log or move them, as long as its first row keeps all of the console's own
 column names and it's saved with commas.
 
@@ -66,6 +73,14 @@ For ideal gases, and any figures that the console accepts.
 These proofs stop at the pressure to reach. The rest of each line is only tested, and so is reading
 your answer as a yes or a no. They don't rule out a crash while the lines are written.
 
+**A replan**
+- After a yes to a bleed-down, no other plan is made until you've given the pressure again, and that
+  question has no default.
+- Every plan starts from the last valid pressure that you gave.
+
+These proofs start where an answer has been read as a yes or as a pressure. That you aren't asked
+more often, and the reminder's words and figures, are only tested.
+
 **The log**
 - It only gets the plan that was last shown, and that plan is for the current figures.
 - `log` writes its row at most once, and only says that the fill is logged if that write succeeded.
@@ -87,8 +102,8 @@ range, and unless a mix adds up to 100% or less.
   and the reasons for no plan. A model blender follows the printed lines a tenth of a bar at a time,
   for generated jobs and for edge cases in all six orders, and each line has to match what happened.
 - Which value goes in which column of the log, against that same blender.
-- That a fill can't be logged again until a plan has been shown again, on generated lists of
-  commands. `plan` and then `log` does add a second row.
+- When you're asked for the pressure again, and that a fill can't be logged again until a plan has
+  been shown again, on generated lists of commands.
 - The choice of the closest plan among those that bleed the least, against a search of every plan at
   small pressures.
 - That a log which has been edited or cut short keeps what it had, and gets the fill as its next

@@ -1,6 +1,8 @@
 // Steps the blender through a job's figures.
 import ./dialog { Dialog, choose_by_number, pick }
-import ./gas { BadEntry, Gas, Mix, parse_fill_pressure, parse_mix, parse_pressure, parse_share }
+import ./gas {
+  BadEntry, Gas, Mix, Pressure, parse_fill_pressure, parse_mix, parse_pressure, parse_share,
+}
 import ./job { Job, Order, usual_oxygen_limit, usual_tolerance }
 
 pub table Figure | question: Str {
@@ -14,7 +16,11 @@ pub table Figure | question: Str {
 }
 
 pub fn enter_job(edit dialog: Dialog) -> Job {
-  pressure = ask_for(edit dialog, Figure.pressure.question, none, parse_pressure)
+  claim if succeeds {
+    last parse_pressure returned reading and reading == result.pressure
+  }
+
+  pressure = enter_pressure(edit dialog)
   mix = ask_for(edit dialog, Figure.mix.question, none, parse_mix)
   working_pressure = ask_for(edit dialog, Figure.working.question, none, parse_fill_pressure)
   target = ask_for(edit dialog, Figure.target.question, none, parse_mix)
@@ -24,6 +30,13 @@ pub fn enter_job(edit dialog: Dialog) -> Job {
   oxygen_limit = ask_for(edit dialog, Figure.limit.question, "{usual_oxygen_limit}", parse_share)
   order = choose_order(:helium_oxygen_air)
   Job { pressure, mix, working_pressure, target, fill_pressure, tolerance, oxygen_limit, order }
+}
+
+// There's no default, since only the gauge can tell.
+pub fn enter_pressure(edit dialog: Dialog) -> Pressure {
+  claim if succeeds { last parse_pressure returned reading and reading == result }
+
+  ask_for(edit dialog, Figure.pressure.question, none, parse_pressure)
 }
 
 pub fn Figure.value_in(self, job: Job) -> Text {
@@ -52,6 +65,14 @@ pub fn with_figure(job: Job, figure: Figure, text: Str) -> Job {
 
 // Asks for one figure again, and returns the job with the answer in it.
 pub fn reenter_figure(edit dialog: Dialog, job: Job, figure: Figure) -> Job {
+  claim if succeeds {
+    if figure is :pressure {
+      last parse_pressure returned reading and reading == result.pressure
+    } else {
+      parse_pressure never called and result.pressure == job.pressure
+    }
+  }
+
   current = figure.value_in(job)
   ask_for(edit dialog, figure.question, current, text => with_figure(job, figure, text))
 }

@@ -106,7 +106,7 @@ test "a job that has no plan says why" with scenarios {
 }
 
 test "input that ends at a question is a failure" with scenarios {
-  input = each("", "80\n21/35\n", needs_bleed)
+  input = each("", "80\n21/35\n", needs_bleed, "{agreed}target\n18/45\n")
   with_tool(() => {
     finished = run_command("", input)
     expect finished.exit_code == 1
@@ -200,7 +200,9 @@ test "a terminal has line editing, a menu and a confirmation" with scenarios {
 
     // Esc leaves the order as it was.
     press(console, "order\r", "> oxygen")
-    console.type_text("\u{1b}[B\u{1b}")
+    press(console, "\u{1b}[B\u{1b}", "You agreed to bleed down from 150.0 to 101.4 bar")
+    press(console, "\r", "Enter a pressure from 0 to 1000 bar")
+    press(console, "120\r", "from 120.0 to 101.4 bar")
     expect becomes_true(1s, () => screen(console).count("Order:    oxygen, helium, air") == 2)
     press(console, "n\r", "declined")
     console.type_text("\u{4}")
@@ -467,6 +469,88 @@ test "a replan after a bleed-down doesn't count on the gas that's gone" with sce
   with_tool(() => {
     expect reply_to("target 18/45\n117.6\nlog\nTwin 12\n\n", agreed) == expected
     expect logged_amounts() == [["117.6"], ["0.0"], ["22.1"]]
+  })
+}
+
+const ask_pressure = "Cylinder pressure now (bar):\n"
+
+const read_again =
+  "You agreed to bleed down from 150.0 to 117.6 bar, so read the gauge again.\n{ask_pressure}"
+
+const bad_pressure = "Enter a pressure from 0 to 1000 bar, in whole tenths, such as 82.5.\n"
+
+// Returns what a session prints once these answers have entered its job.
+fn sheet_for(answers: Str) -> Text {
+  output_for(answers).cut_text("Fill order [1]:\n").1 else panic("the order is asked for last")
+}
+
+test "after a yes, a replan asks for the pressure after its own question" with scenarios {
+  (command, entered) = each(
+    ("mix 12/60", "12/60\n232\n21/35\n\n\n\n1"),
+    ("working 300", "10/70\n300\n21/35\n232\n\n\n1"),
+    ("target\n18/45", "10/70\n232\n18/45\n\n\n\n1"),
+    ("fill\n", "10/70\n232\n21/35\n\n\n\n1"),
+    ("tolerance 1", "10/70\n232\n21/35\n\n1\n\n1"),
+    ("limit 23.5", "10/70\n232\n21/35\n\n\n23.5\n1"),
+    ("order\n2", "10/70\n232\n21/35\n\n\n\n2"),
+    ("plan", "10/70\n232\n21/35\n\n\n\n1"),
+  )
+
+  reading = each("0", "100")
+  with_tool(() => {
+    expect reply_to("{command}\n{reading}\n", agreed)
+      .ends_with(read_again + sheet_for("{reading}\n{entered}\n"))
+  })
+}
+
+test "only a reading settles a yes, and only another yes asks again" with scenarios {
+  with_tool(() => {
+    reply = reply_to("help\nfill x\nplan\n\n1001\n150\nn\nplan\ny\norder\n2\n120\nn\n", agreed)
+    expect reply.ends_with(
+      "Nothing was changed.\n\nCommand (or help):\n"
+        + "{read_again}{bad_pressure}{ask_pressure}{bad_pressure}{ask_pressure}"
+        + sheet_for("150\n10/70\n232\n21/35\n\n\n\n1\nn\n")
+        + sheet_for(agreed)
+        + reply_to("order\n\n").cut_text("\n\n").0
+        + "\n{read_again}"
+        + sheet_for("120\n10/70\n232\n21/35\n\n\n\n2\nn\n")
+    )
+    expect reply.count("You agreed") == 2
+  })
+}
+
+test "a command that doesn't replan neither asks for the pressure nor forgets the yes"
+    with scenarios {
+  command = each("", "help", "fil 200", "fill x", "pressure 1001", "log\nA\n", "log\nA\n\nlog")
+  with_tool(() => {
+    expect reply_to("plan\n150\ny\n", "{agreed}{command}\n") == read_again + sheet_for(agreed)
+  })
+}
+
+test "pressure with a value is the reading, so nothing is asked" with scenarios {
+  with_tool(() => {
+    expect reply_to("pressure 117.6\ntarget 18/45\n", agreed)
+      == sheet_for("117.6\n10/70\n232\n21/35\n\n\n\n1\n")
+        + sheet_for("117.6\n10/70\n232\n18/45\n\n\n\n1\n")
+  })
+}
+
+test "pressure by itself asks once after a yes, with no default" with scenarios {
+  with_tool(() => {
+    expect reply_to("pressure\n\n100\nlimit 23.5\n", agreed)
+      == "{read_again}{bad_pressure}{ask_pressure}"
+        + sheet_for("100\n10/70\n232\n21/35\n\n\n\n1\n")
+        + sheet_for("100\n10/70\n232\n21/35\n\n\n23.5\n1\n")
+  })
+}
+
+test "a yes is logged as it was planned, and new forgets it" with scenarios {
+  nitrox = "0\n21/0\n232\n32/0\n\n\n\n1\n"
+  with_tool(() => {
+    output = output_for("{agreed}log\nTwin 12\n\nplan\n150\ny\nnew\n{nitrox}plan\n")
+    expect output.count("You agreed") == 1
+    expect output.ends_with(sheet_for(nitrox).repeat(2))
+    expect logged_amounts() == [["150.0"], ["32.4"], ["0.0"]]
   })
 }
 

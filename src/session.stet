@@ -3,7 +3,9 @@ import io
 import screen_io { Interrupted }
 import ./command { describe_commands, parse_command }
 import ./dialog { Dialog, confirm, say }
-import ./entry { choose_order, enter_analysis, enter_job, reenter_figure, with_figure }
+import ./entry {
+  choose_order, enter_analysis, enter_job, enter_pressure, reenter_figure, with_figure,
+}
 import ./fill_log { Fill }
 import ./gas { Pressure, parse_pressure }
 import ./job { Job }
@@ -11,8 +13,11 @@ import ./log_text { NotALog }
 import ./plan { Plan, make_plan }
 import ./worksheet
 
-// `plan` is the one that was last shown, until it has been logged.
-type Session { job: Job, plan: Plan? }
+type Session {
+  job: Job,
+  plan: Plan?,         // The one that was last shown, until it has been logged.
+  bled_to: Pressure?,  // Where that plan's bleed-down ends, if it has one. Logging keeps this.
+}
   // A plan never outlives the figures that it was made for.
   claim if @plan is some(plan) { plan.job == @job }
 
@@ -55,6 +60,8 @@ pub fn run(log: Path) -> Bool {
     }
 
     invariant is_log_sound == fill_log.append never failed
+    invariant (session.bled_to is none) == is_gauge_read()
+    invariant is_last_reading(session.job.pressure)
 
     Console.print("")
     line = dialog.ask("Command (or help):") catch Interrupted(_) { break }
@@ -72,11 +79,20 @@ pub fn run(log: Path) -> Bool {
           continue
         }
 
-        session = planned(changed)
+        if figure is :pressure {
+          session = planned(changed)
+        } else {
+          session.replan(edit dialog, changed)
+        }
       }
-      :ask(figure) => session = planned(reenter_figure(edit dialog, job, figure))
-      :action(:order) => session = planned(Job { ..job, order: choose_order(job.order) })
-      :action(:plan) => session = planned(job)
+      // `replan` asks for it, with no default.
+      :ask(:pressure) if session.bled_to is not none => session.replan(edit dialog, job)
+      :ask(figure) => {
+        changed = reenter_figure(edit dialog, job, figure)
+        session.replan(edit dialog, changed)
+      }
+      :action(:order) => session.replan(edit dialog, Job { ..job, order: choose_order(job.order) })
+      :action(:plan) => session.replan(edit dialog, job)
       :action(:log) => session.log_fill(edit dialog, log) catch NotLogged(failure) {
         io.print_error("trimix: the fill wasn't logged: {failure.reason}\n{failure.advice}")
         is_log_sound = false
@@ -136,7 +152,27 @@ fn Session.log_fill(edit self, edit dialog: Dialog, log: Path) {
   Console.print("The fill is logged.")
 }
 
-fn planned(job: Job) -> Session { Session { job, plan: propose_plan(job) } }
+// After a yes to a bleed-down, the gas may or may not be gone, so this first asks what's left.
+fn Session.replan(edit self, edit dialog: Dialog, job: Job) {
+  var pressure = job.pressure
+  if @bled_to is some(kept) {
+    Console.print(
+      "You agreed to bleed down from {@job.pressure} to {kept} bar, so read the gauge again."
+    )
+    pressure = enter_pressure(edit dialog)
+  }
+
+  self = planned(Job { ..job, pressure })
+}
+
+// Takes the job's pressure on trust, so use `replan` unless the blender has just given it.
+fn planned(job: Job) -> Session {
+  claim if succeeds { (result.bled_to is not none) == confirm returned true }
+
+  plan = propose_plan(job)
+  bled_to = if plan is some(shown) and shown.bleed() > 0 { some(shown.kept) } else { none }
+  Session { job, plan, bled_to }
+}
 
 // Shows the job's plan and returns it, unless there is none or the blender declines its bleed-down.
 fn propose_plan(job: Job) -> Plan? {
