@@ -43,14 +43,31 @@ After a yes to a bleed-down, the console can't know whether you've bled yet. So 
 first asks for the cylinder's pressure, with no default, even if the fill has been logged. Read the
 gauge and enter what it shows. `pressure 117.6` gives that reading too, and `new` forgets the yes.
 
-**The console doesn't know of gas that you've added.** To replan once you've added any, analyse the
-cylinder and change both `pressure` and `mix`.
-
 You can add columns to the log or move them, as long as its first row keeps all of the console's own
 column names and it's saved with commas.
 
 It exits with 1 if it was stopped in the middle of a question or any write to the log failed, and
 with 2 for a wrong option.
+
+## Limits
+- **The console doesn't know of gas that you've added.** To replan once you've added any, analyse
+  the cylinder and change both `pressure` and `mix`.
+- **The gases are ideal,** and at one temperature. It counts 0 bar as empty, and takes air as 21%
+  oxygen. At 200 bar and more, a real mix can differ from the plan by more than the tolerance.
+- **The highest pressure is 1,000 bar.**
+- **You state the tolerance.** It's in percentage points, is the same for oxygen and helium,
+  includes its ends, and is 0.5 unless you change it.
+- **A bleed-down is the smallest, with no margin.** So its plan can be at the very edge of the
+  tolerance, as the example's 35.5% helium is, and the real mix can be outside it. It may even put a
+  little helium in nitrox: 150 bar of 50/0 becomes 32.5/0.5 for 200 bar of 32/0. A tighter tolerance
+  brings the plan closer.
+- **The oxygen limit is on the cylinder's mix,** and is 40% unless you change it. Pure oxygen that
+  passes through the whip and the valve isn't warned of.
+- **A fill can get a second row in the log,** from `plan` and then `log`, or from a retry after a
+  write that was reported as failed but had been saved.
+- **Serial numbers are written as typed,** so a spreadsheet may show 00123 as 123.
+- **Don't keep the log on a FAT or exFAT stick.** Each fill replaces the file whole, and on those
+  disks a power cut at that instant can lose all of it.
 
 ## What's proved
 For ideal gases, and any figures that the console accepts.
