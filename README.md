@@ -2,8 +2,9 @@
 
 Plans the helium, oxygen and air that top up a partly full diving cylinder, and prints the pressure
 to reach at each step. If the target can't be reached from what's in the cylinder, it offers the
-smallest bleed-down that makes it reachable. It warns of each step in which the cylinder's mix has
-too much oxygen for your equipment, and keeps a log of finished fills.
+smallest bleed-down that makes it reachable. It warns of a cylinder that's above its working
+pressure, and of each step in which the cylinder's mix has too much oxygen for your equipment. It
+also keeps a log of finished fills.
 
 It treats the gases as ideal and at one temperature. **Analyse every fill before it's used.**
 
@@ -80,6 +81,8 @@ For ideal gases, and any figures that the console accepts.
   there's a plan, and none of them bleeds less than it does. Planning never crashes.
 
 **The lines that you follow**
+- Planning starts with a warning, plan or no plan, exactly when the cylinder is above its working
+  pressure. That this warning isn't printed anywhere else is only tested.
 - The bleed-down and every addition, however small, each have a numbered line, which gives the gas
   and the pressure to reach. Following those lines in turn gives the planned fill.
 - A line has an oxygen warning exactly when the cylinder's mix is above the limit at some tenth of a
@@ -87,8 +90,8 @@ For ideal gases, and any figures that the console accepts.
 - You're asked about every bleed-down, with the pressure to bleed to, before any step is printed. A
   yes gets you the steps, and a no doesn't.
 
-These proofs stop at the pressure to reach. The rest of each line is only tested, and so is reading
-your answer as a yes or a no. They don't rule out a crash while the lines are written.
+For a step, these proofs stop at the pressure to reach. The rest of its line is only tested, and so
+is reading your answer as a yes or a no. They don't rule out a crash while the lines are written.
 
 **A replan**
 - After a yes to a bleed-down, no other plan is made until you've given the pressure again, and that

@@ -370,8 +370,14 @@ fn fill_and_log(job: Job) {
   }
 
   cylinder = follow(job, lines[first_step..])
-  expect lines[..first_step] == offer_of_bleed(job, cylinder.bled)
+  expect lines[..first_step] == overfill_warning(job) + offer_of_bleed(job, cylinder.bled)
   expect_logged(job, cylinder)
+}
+
+// Returns the line that has to come before any plan, if there is one.
+fn overfill_warning(job: Job) -> List<Text> {
+  if job.pressure <= job.working_pressure { return [] }
+  ["WARNING: the cylinder is above its working pressure of {job.working_pressure} bar."]
 }
 
 // Returns the lines that have to come before the steps, if they bleed off this many tenths.
@@ -554,6 +560,54 @@ test "a yes is logged as it was planned, and new forgets it" with scenarios {
   })
 }
 
+test "a cylinder above its working pressure has a warning, plan or no plan" with scenarios {
+  expected = """
+
+    Cylinder: 232.1 bar of 21.0/35.0, working pressure 232.0 bar
+    Target:   232.0 bar of 21.0/35.0, tolerance 0.5
+    Order:    helium, oxygen, air, with an oxygen limit of 40.0%
+
+    WARNING: the cylinder is above its working pressure of 232.0 bar.
+    The target can't be reached from what's in the cylinder.
+    The smallest bleed-down is 0.1 bar, from 232.1 to 232.0 bar.
+    Bleed down to 232.0 bar? [y/n]
+    No plan: the bleed-down was declined.
+
+    Command (or help):
+
+    Cylinder: 232.0 bar of 21.0/35.0, working pressure 232.0 bar
+    Target:   232.0 bar of 21.0/35.0, tolerance 0.5
+    Order:    helium, oxygen, air, with an oxygen limit of 40.0%
+
+    There's nothing to add.
+    Result: 232.0 bar of 21.0/35.0. Analyse it before use.
+
+    Command (or help):
+
+    Cylinder: 232.0 bar of 21.0/35.0, working pressure 200.0 bar
+    Target:   232.0 bar of 21.0/35.0, tolerance 0.5
+    Order:    helium, oxygen, air, with an oxygen limit of 40.0%
+
+    WARNING: the cylinder is above its working pressure of 200.0 bar.
+    No plan: 232.0 bar is above the working pressure of 200.0 bar.
+
+    Command (or help):
+
+    """
+  with_tool(() => {
+    expect sheet_for("232.1\n21/35\n232\n21/35\n\n\n\n1\nn\npressure 232\nworking 200\n")
+      == expected
+  })
+}
+
+test "an overfilled reading has the warning, even if the target is out of reach" with scenarios {
+  with_tool(() => {
+    expect reply_to("target 10/0\n1000\n", agreed).contains(
+      "%\n\nWARNING: the cylinder is above its working pressure of 232.0 bar.\nNo plan: helium"
+    )
+  })
+}
+
 test "whatever fails during a write, the log has only whole rows and loses none" with scenarios {
   earlier = List.filled(each(0, 1), Text("A"))
   with_tool(() => {
@@ -713,19 +767,22 @@ const small_job = Job {
   fill_pressure: 20,
 }
 
-fn cylinder_line(job: Job) -> Text {
-  "Cylinder: {job.pressure} bar of {job.mix}, working pressure {job.working_pressure} bar"
+fn cylinder_lines_for(job: Job) -> List<Text> {
+  line = "Cylinder: {job.pressure} bar of {job.mix}, working pressure {job.working_pressure} bar"
+  [line] + overfill_warning(job)
 }
 
 fn is_about_cylinder(line: Str) -> Bool {
-  line.starts_with("Cylinder: ") or line.starts_with("You agreed")
+  line.starts_with("Cylinder: ")
+    or line.starts_with("You agreed")
+    or line.contains("its working pressure")
 }
 
 test "any sitting plans from the gauge, and logs each plan that was agreed to once" (turns: Turns)
     with scenarios {
   var job = small_job, can_log = true, input = answers_for(small_job), fills = List<Job>()
   var reminder: Text? = none
-  var cylinder_lines: List<Text> = [cylinder_line(job)]
+  var cylinder_lines = cylinder_lines_for(job)
   for turn in turns + [Turn { move: :log, is_high: true, agrees: true, gauge: 0 }] {
     input.add(turn.apply_to(edit job))
     if turn.move is :log {
@@ -744,7 +801,7 @@ test "any sitting plans from the gauge, and logs each plan that was agreed to on
       }
 
       reminder = none
-      cylinder_lines.push(cylinder_line(job))
+      cylinder_lines.append(cylinder_lines_for(job))
       plan: Plan? = some(make_plan(job)) catch _ { none }
       is_asked = plan is some(found) and found.kept < job.pressure
       if is_asked {

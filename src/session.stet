@@ -200,9 +200,23 @@ fn propose_plan(job: Job) -> Plan? {
     (result is none) == (make_plan failed _ or confirm returned false)
   }
 
+  // Plan or no plan, a warning comes first exactly when the cylinder is overfilled.
+  spec warning =
+    "WARNING: the cylinder is above its working pressure of {job.working_pressure} bar."
+  claim before make_plan(_) {
+    (last Console.print(line) returned _ and line == warning)
+      == (job.pressure > job.working_pressure)
+  }
+
   Console.print("")
   say(worksheet.describe_job(job))
   Console.print("")
+  if job.pressure > job.working_pressure {
+    Console.print(
+      "WARNING: the cylinder is above its working pressure of {job.working_pressure} bar."
+    )
+  }
+
   plan = make_plan(job) catch reason {
     say(worksheet.describe_no_plan(job, reason))
     return none
