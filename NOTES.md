@@ -7,15 +7,27 @@ None.
 1. I'm never asked to add less than nothing, and every pressure is a whole tenth of a bar.
 2. No step takes my cylinder above its working pressure.
 3. If I follow the plan, I end at my fill pressure, with oxygen and helium both within the tolerance.
-4. I never bleed off more than I have to, and I'm only told that a mix is out of reach if it is.
-5. I'm warned of every step in which the oxygen is above my equipment's limit.
+4. With my panel and order, I never bleed off more than I have to, and I'm only told that there's no
+   plan if there's none.
+5. I'm warned of every step in which the oxygen is above my equipment's limit, counting the top-up
+   gas's real oxygen.
 6. The log gets the plan that I was last shown, once, and I'm told if it couldn't be saved.
 7. Once I've said yes to a bleed-down, I'm never shown another plan until I've given the pressure
    again, and that plan starts from the pressure that I gave.
 8. I'm warned exactly when the cylinder is above its working pressure.
+9. No step that adds a gas ends above that gas's supply.
+10. With the same figures, a suggested order gives the plan or the saving that was promised.
+11. Nitrox is never logged as air.
 
 ## Other rules
-- Of the plans that bleed the least, the closest in helium is chosen, and then the closest in oxygen.
+- Of the plans that bleed the least, the closest in helium is chosen, then the closest in oxygen,
+  then the one with the least helium, and then the one with the least top-up gas.
+- The top-up gas is "air" at 21%. Otherwise it's named as in "32.0% nitrox", in the menus and the log
+  too.
+- The `Supplies:` line is shown when any supply isn't `any`. That word can be typed in capitals.
+- The savings come straight after the smallest bleed-down, before its oxygen warning. One that saves
+  nothing isn't shown. Of the orders that bleed the least, the first in the numbered list is named.
+- The supplies are only blamed for no plan if there'd be one with every supply at `any`.
 - A figure that's finer than a tenth is refused, not rounded. A mix needs both of its numbers.
 - A fill pressure above the working pressure can be entered, but has no plan. A cylinder that's
   already above the fill pressure is bled down.
@@ -27,12 +39,14 @@ None.
   analysis, but not the one about the working pressure.
 - A bleed-down needs a yes or a no. After a no, there's no plan to log.
 - A bad answer is asked for again, even from a pipe. A bad value in a command changes nothing.
-- `new` carries nothing over, since the next cylinder's oxygen limit may be lower.
+- `new` keeps the panel's four figures and nothing else, since the next cylinder's oxygen limit may
+  be lower.
 - A fill can be logged without an analysis. An analysis outside the tolerance has a warning, and is
   logged with it. The log's times are in UTC.
 - A row of the log is one line, so a line break in a cylinder's name becomes a space.
-- A file that lacks one of the log's columns is left alone, and the fill isn't logged. A column that
-  the blender added is left empty. A header that's cut short is finished, and a row that is stays.
+- A log that lacks only `nitrox_bar` gets it at the end of its first row, and keeps every other byte.
+  A file that lacks any other column is left alone, and the fill isn't logged. A column that the
+  blender added is left empty. A header that's cut short is finished, and a row that is stays.
 - The log is replaced whole, so its folder has to be writable. A failure just after that leaves the
   row in it, so the message says to look before logging the fill again.
 - Ctrl-C or the end of input leaves the console. Esc in either menu keeps the fill order as it was.
