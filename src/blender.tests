@@ -14,6 +14,15 @@ pub data Cylinder {
 
 pub fn from_tenths(tenths: Int) -> Text { "{tenths / 10}.{tenths % 10}" }
 
+pub fn topup_name(job: Job) -> Text {
+  if job.panel.topup == 21 { "air" } else { "{from_tenths(job.panel.topup.units)}% nitrox" }
+}
+
+// The names of the job's gases, in its order.
+pub fn gas_names(job: Job) -> List<Text> {
+  job.order.name.split('_').map(gas => if gas == "topup" { topup_name(job) } else { Text(gas) })
+}
+
 fn to_tenths(text: Str) -> Int { text.replace(".", "").to_int() else panic("not a pressure") }
 
 pub fn Cylinder.mix(self) -> Text {
@@ -40,7 +49,7 @@ fn Cylinder.add_to(edit self, job: Job, gas: Str, pressure: Int) -> Bool {
   (oxygen, helium) = match gas {
     "helium" => (0, 1000)
     "oxygen" => (1000, 0)
-    "air" => (210, 0)
+    _ if gas == topup_name(job) => (job.panel.topup.units, 0)
     else => panic("no such gas")
   }
 
@@ -69,18 +78,19 @@ pub fn follow(job: Job, lines: [Text]) -> Cylinder {
   var happened = List<Text>()
   for index, line in lines.filter(line => line[0].is_digit()) {
     number = index + 1
-    [_, verb, gas, _, gauge, ..] = line.words().list() else panic("not a step")
-    pressure = to_tenths(gauge)
+    (work, some(rest)) = line.cut_text(" to ") else panic("not a step")
+    (_, gas_to_add) = work.cut_text(". Add ")
+    pressure = to_tenths(rest.cut(' ').0)
     change = from_tenths((pressure - cylinder.pressure).abs())
     var is_too_rich = false
-    if verb == "Bleed" {
-      is_too_rich = cylinder.bleed_to(job, pressure)
-      happened.push("{number}. Bleed down to {from_tenths(pressure)} bar (-{change})")
-    } else {
+    if gas_to_add is some(gas) {
       is_too_rich = cylinder.add_to(job, gas, pressure)
       happened.push(
         "{number}. Add {gas} to {from_tenths(pressure)} bar (+{change}), giving {cylinder.mix()}"
       )
+    } else {
+      is_too_rich = cylinder.bleed_to(job, pressure)
+      happened.push("{number}. Bleed down to {from_tenths(pressure)} bar (-{change})")
     }
 
     if is_too_rich {
@@ -107,5 +117,5 @@ fn Cylinder.expect_filled(self, job: Job) {
   expect (@helium - @pressure * job.target.helium.units).abs() <= allowed
 
   gases = @added.map(((gas, _)) => gas)
-  expect gases == job.order.name.split('_').map(gas => Text(gas)).filter(gas => gases.has(gas))
+  expect gases == gas_names(job).filter(gas => gases.has(gas))
 }

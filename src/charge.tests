@@ -1,13 +1,17 @@
-import ./gas { FillPressure, Gas, Pressure }
+import ./gas { FillPressure, Pressure }
+
+const air = Mix { oxygen: 21, helium: 0 }
+const pure_helium = Mix { oxygen: 0, helium: 100 }
+const pure_oxygen = Mix { oxygen: 100, helium: 0 }
 
 test "charges add gas by gas" {
-  charge = Charge(100, Gas.air.mix) + Charge(100, Gas.helium.mix)
+  charge = Charge(100, air) + Charge(100, pure_helium)
   expect charge.mix() == Mix { oxygen: 10.5, helium: 50 }
 }
 
 test "heliox that ties in both gases still adds up to 100%" {
   oxygen = Bar.units(each(0..=2000))
-  mix = (Charge(oxygen, Gas.oxygen.mix) + Charge(200 - oxygen, Gas.helium.mix)).mix()
+  mix = (Charge(oxygen, pure_oxygen) + Charge(200 - oxygen, pure_helium)).mix()
   expect mix.oxygen + mix.helium == 100
 }
 

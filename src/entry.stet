@@ -4,6 +4,7 @@ import ./gas {
   BadEntry, Gas, Mix, Pressure, parse_fill_pressure, parse_mix, parse_pressure, parse_share,
 }
 import ./job { Job, Order, usual_oxygen_limit, usual_tolerance }
+import ./panel { Panel }
 
 pub table Figure | question: Str {
   pressure       | "Cylinder pressure now (bar)"
@@ -15,7 +16,7 @@ pub table Figure | question: Str {
   limit          | "Equipment's oxygen limit (%)"
 }
 
-pub fn enter_job(edit dialog: Dialog) -> Job {
+pub fn enter_job(edit dialog: Dialog, panel: Panel) -> Job {
   claim if succeeds {
     last parse_pressure returned reading and reading == result.pressure
   }
@@ -28,8 +29,18 @@ pub fn enter_job(edit dialog: Dialog) -> Job {
     ask_for(edit dialog, Figure.fill.question, "{working_pressure}", parse_fill_pressure)
   tolerance = ask_for(edit dialog, Figure.tolerance.question, "{usual_tolerance}", parse_share)
   oxygen_limit = ask_for(edit dialog, Figure.limit.question, "{usual_oxygen_limit}", parse_share)
-  order = choose_order(:helium_oxygen_air)
-  Job { pressure, mix, working_pressure, target, fill_pressure, tolerance, oxygen_limit, order }
+  order = choose_order(:helium_oxygen_topup, panel)
+  Job {
+    pressure,
+    mix,
+    working_pressure,
+    target,
+    fill_pressure,
+    tolerance,
+    oxygen_limit,
+    order,
+    panel,
+  }
 }
 
 // There's no default, since only the gauge can tell.
@@ -79,16 +90,16 @@ pub fn reenter_figure(edit dialog: Dialog, job: Job, figure: Figure) -> Job {
 
 // Each menu picks one gas. A menu of whole orders couldn't tell them apart as the blender types,
 // since its search takes the words in any order.
-pub fn choose_order(current: Order) -> Order {
+pub fn choose_order(current: Order, panel: Panel) -> Order {
   var gases: List<Gas> = [current.first, current.second, current.third]
   for place, name in ["first", "second"] {
-    match pick("Fill order, {name} gas:", gases[place..].map(gas => "{gas}")) {
+    match pick("Fill order, {name} gas:", gases[place..].map(gas => panel.name_of(gas))) {
       :picked(index) => {
         gas = gases.remove(place + index)
         gases.insert(place, gas)
       }
       :escaped => return current
-      :no_terminal => return choose_order_by_number(current)
+      :no_terminal => return choose_order_by_number(current, panel)
     }
   }
 
@@ -96,8 +107,9 @@ pub fn choose_order(current: Order) -> Order {
     else panic("every order of the gases is listed")
 }
 
-fn choose_order_by_number(current: Order) -> Order {
-  Order.all[choose_by_number("Fill order", Order.all.map(order => "{order}"), Int(current))]
+fn choose_order_by_number(current: Order, panel: Panel) -> Order {
+  names = Order.all.map(order => order.name_on(panel))
+  Order.all[choose_by_number("Fill order", names, Int(current))]
 }
 
 // Returns none if the fill hasn't been analysed.

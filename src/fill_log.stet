@@ -64,8 +64,8 @@ fn cells_of(fill: Fill) -> List<Cell> {
     ("bled_bar", "{plan.bleed()}"),
     ("helium_bar", "{added(plan, :helium)}"),
     ("oxygen_bar", "{added(plan, :oxygen)}"),
-    ("air_bar", "{added(plan, :air)}"),
-    ("order", "{job.order}"),
+    ("air_bar", "{added(plan, :topup)}"),
+    ("order", job.order.name_on(job.panel)),
     ("fill_bar", "{job.fill_pressure}"),
     ("target_mix", "{job.target}"),
     ("tolerance", "{job.tolerance}"),

@@ -13,7 +13,7 @@ fn fill_of(job: Job, cylinder: Str, analysed: Mix?) -> Fill {
 test "the log has one header, and a row for each fill"
     with Fs, Disk, FileInfo, FileControl = FakeDisk.new() {
   trimix = Job { ..top_up(80, "21/35", "18/45", 230), working_pressure: 232 }
-  append("log", fill_of(Job { ..trimix, order: :oxygen_air_helium }, "Twin 12", none))
+  append("log", fill_of(Job { ..trimix, order: :oxygen_topup_helium }, "Twin 12", none))
   append("log", fill_of(top_up(150, "50/0", "32/0", 200), "=Ann, stage", parse_mix("33/0")))
   expect io.read_text("log").lines() == [
     "time,cylinder,working_bar,start_bar,start_mix,bled_bar,helium_bar,oxygen_bar,air_bar,order,"

@@ -7,6 +7,7 @@ pub type Percent = Decimal(1)
 pub type Pressure = Bar where 0 <= it <= 1000
 pub type FillPressure = Bar where 0 < it <= 1000  // An empty cylinder has no mix to aim for.
 pub type Share = Percent where 0 <= it <= 100
+pub type TopupShare = Percent where 21 <= it <= 40
 
 // Whatever isn't oxygen or helium is nitrogen.
 pub data Mix { oxygen: Share, helium: Share } where oxygen + helium <= 100
@@ -15,12 +16,8 @@ pub Mix is Shown {
   fn text(self) -> Text { "{@oxygen}/{@helium}" }
 }
 
-// The gases on the blending panel.
-pub table Gas | mix: Mix {
-  helium      | Mix { oxygen: 0, helium: 100 }
-  oxygen      | Mix { oxygen: 100, helium: 0 }
-  air         | Mix { oxygen: 21, helium: 0 }
-}
+// The top-up gas is air or nitrox, as the panel says.
+pub type Gas = helium | oxygen | topup
 
 pub table BadEntry | message: Str {
   pressure         | "Enter a pressure from 0 to 1000 bar, in whole tenths, such as 82.5."

@@ -53,7 +53,7 @@ pub fn instructions_for(plan: Plan) -> List<Instruction> {
     plan.kept.units,
     rise(result, :add(:helium)),
     rise(result, :add(:oxygen)),
-    rise(result, :add(:air)),
+    rise(result, :add(:topup)),
   )
 
   // One has a warning exactly when the cylinder's oxygen is above the limit at some point in it.
@@ -77,7 +77,7 @@ pub fn instructions_for(plan: Plan) -> List<Instruction> {
   instructions = candidates.filter(each => each.from != each.to)
   prove rise(instructions, :add(:helium)) == tenths_of(plan.steps, :helium)
   prove rise(instructions, :add(:oxygen)) == tenths_of(plan.steps, :oxygen)
-  prove rise(instructions, :add(:air)) == tenths_of(plan.steps, :air)
+  prove rise(instructions, :add(:topup)) == tenths_of(plan.steps, :topup)
   instructions
 }
 

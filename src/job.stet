@@ -1,21 +1,22 @@
 // The figures that a blender enters for one fill.
 import ./gas { FillPressure, Gas, Mix, Pressure, Share }
+import ./panel { Panel }
 
 pub const usual_tolerance: Share = 0.5
 pub const usual_oxygen_limit: Share = 40
 
 // The most usual order comes first.
-pub table Order     | first: Gas | second: Gas | third: Gas {
-  helium_oxygen_air | :helium    | :oxygen     | :air
-  oxygen_helium_air | :oxygen    | :helium     | :air
-  helium_air_oxygen | :helium    | :air        | :oxygen
-  oxygen_air_helium | :oxygen    | :air        | :helium
-  air_helium_oxygen | :air       | :helium     | :oxygen
-  air_oxygen_helium | :air       | :oxygen     | :helium
+pub table Order       | first: Gas | second: Gas | third: Gas {
+  helium_oxygen_topup | :helium    | :oxygen     | :topup
+  oxygen_helium_topup | :oxygen    | :helium     | :topup
+  helium_topup_oxygen | :helium    | :topup      | :oxygen
+  oxygen_topup_helium | :oxygen    | :topup      | :helium
+  topup_helium_oxygen | :topup     | :helium     | :oxygen
+  topup_oxygen_helium | :topup     | :oxygen     | :helium
 }
 
-pub Order is Shown {
-  fn text(self) -> Text { "{@first}, {@second}, {@third}" }
+pub fn Order.name_on(self, panel: Panel) -> Text {
+  "{panel.name_of(@first)}, {panel.name_of(@second)}, {panel.name_of(@third)}"
 }
 
 pub data Job {
@@ -26,5 +27,6 @@ pub data Job {
   fill_pressure: FillPressure,
   tolerance: Share = usual_tolerance,  // In percentage points, either side of the target.
   oxygen_limit: Share = usual_oxygen_limit,
-  order: Order = :helium_oxygen_air,
+  order: Order = :helium_oxygen_topup,
+  panel: Panel = Panel {},
 }

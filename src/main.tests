@@ -5,7 +5,7 @@ import server/scenarios {
   HostProcess, becomes_true, check_concurrent, main_host, power_loss, read_file, read_file_bytes,
   run_command, start_command, write_file,
 }
-import ./blender { Cylinder, follow, from_tenths }
+import ./blender { Cylinder, follow, from_tenths, gas_names }
 import ./gas { Bar, Mix, parse_mix }
 import ./job { Job, Order }
 import ./plan { Plan, make_plan }
@@ -220,15 +220,15 @@ test "typing oxygen helium air in the menu doesn't plan helium first" with scena
 }
 
 test "gases that are typed in the menu give that fill order, or none" with scenarios {
-  order = each(Order.all)
-  gases = order.name.split('_').list()[..each(2, 3)]
+  job = Job { ..small_job, order: each(Order.all) }
+  gases = gas_names(job)[..each(2, 3)]
   between = each(" ", ", ", ",", "\r")
   with_tool(() => {
     console = start_command("", has_terminal: true)
     press(console, "80\r21/35\r232\r18/45\r\r\r\r", "Fill order")
     console.type_text("{gases.join(between)}\r")
     if becomes_true(1s, () => screen(console).contains("Order: ")) {
-      expect screen(console).contains("Order:    {order}")
+      expect screen(console).contains("Order:    {order_name(job)}")
     } else {
       expect between != "\r"
     }
@@ -236,16 +236,17 @@ test "gases that are typed in the menu give that fill order, or none" with scena
 }
 
 test "Enter at both menus keeps the fill order, and so does Esc at the second" with scenarios {
-  order = each(Order.all)
+  job = Job { ..small_job, order: each(Order.all) }
+  gases = gas_names(job)
   (first_key, second_key) = each(("\r", "\r"), ("\u{1b}[B\r", "\u{1b}"))
   with_tool(() => {
     console = start_command("", has_terminal: true)
-    press(console, "80\r21/35\r232\r18/45\r\r\r\r{order.first}\r{order.second}\r", "Command")
-    press(console, "order\r", "> {order.first}")
+    press(console, "80\r21/35\r232\r18/45\r\r\r\r{gases[0]}\r{gases[1]}\r", "Command")
+    press(console, "order\r", "> {gases[0]}")
     console.type_text(first_key)
     expect becomes_true(1s, () => screen(console).count("second gas") == 2)
     console.type_text(second_key)
-    expect becomes_true(1s, () => screen(console).count("Order:    {order}") == 2)
+    expect becomes_true(1s, () => screen(console).count("Order:    {order_name(job)}") == 2)
   })
 }
 
@@ -346,6 +347,8 @@ test "two consoles can share a log" with scenarios {
   })
 }
 
+fn order_name(job: Job) -> Text { gas_names(job).join(", ") }
+
 fn answers_for(job: Job) -> Text {
   "{job.pressure}\n{job.mix}\n{job.working_pressure}\n{job.target}\n{job.fill_pressure}\n"
     + "{job.tolerance}\n{job.oxygen_limit}\n{Int(job.order) + 1}\n"
@@ -359,7 +362,7 @@ fn fill_and_log(job: Job) {
   expect figures.lines() == [
     "Cylinder: {job.pressure} bar of {job.mix}, working pressure {job.working_pressure} bar",
     "Target:   {job.fill_pressure} bar of {job.target}, tolerance {job.tolerance}",
-    "Order:    {job.order}, with an oxygen limit of {job.oxygen_limit}%",
+    "Order:    {order_name(job)}, with an oxygen limit of {job.oxygen_limit}%",
   ]
 
   lines = sheet.lines().map(line => Text(line))
@@ -406,7 +409,7 @@ fn expect_logged(job: Job, cylinder: Cylinder) {
     ("start_bar", "{job.pressure}"),
     ("start_mix", "{job.mix}"),
     ("bled_bar", from_tenths(cylinder.bled)),
-    ("order", "{job.order}"),
+    ("order", order_name(job)),
     ("fill_bar", from_tenths(cylinder.pressure)),
     ("target_mix", "{job.target}"),
     ("tolerance", "{job.tolerance}"),
@@ -432,7 +435,7 @@ test "what's asked, printed and logged is the same fill, at the edges" with scen
 
 test "what's asked, printed and logged is the same fill, for any blend" (blend: Blend)
     with scenarios {
-  with_tool(() => fill_and_log(blend.job()))
+  with_tool(() => fill_and_log(Blend { ..blend, topup_share: 21 }.job()))
 }
 
 test "the least bleed-down can be declined" with scenarios {
@@ -737,7 +740,7 @@ fn Turn.apply_to(self, edit job: Job) -> Text {
     :fill => job.fill_pressure = if @is_high { 23.2 } else { 20 }
     :tolerance => job.tolerance = if @is_high { 1 } else { 0.5 }
     :limit => job.oxygen_limit = if @is_high { 100 } else { 21 }
-    :order => job.order = if @is_high { :air_oxygen_helium } else { :oxygen_helium_air }
+    :order => job.order = if @is_high { :topup_oxygen_helium } else { :oxygen_helium_topup }
     :new => job = small_job
     :ask_pressure | :plan | :typo | :log => {}
   }
@@ -829,6 +832,6 @@ test "any sitting plans from the gauge, and logs each plan that was agreed to on
     expect logged("fills.csv", "fill_bar") == fills.map(fill => "{fill.fill_pressure}")
     expect logged("fills.csv", "tolerance") == fills.map(fill => "{fill.tolerance}")
     expect logged("fills.csv", "oxygen_limit") == fills.map(fill => "{fill.oxygen_limit}")
-    expect logged("fills.csv", "order") == fills.map(fill => "{fill.order}")
+    expect logged("fills.csv", "order") == fills.map(order_name)
   })
 }

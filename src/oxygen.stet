@@ -6,12 +6,12 @@ import ./plan { Plan, Step }
 
 pub type StepIndex = Int where 0 <= it < 3
 
-// The claims have their own figures, so that a slip in the table of gases can't change both sides.
-spec fn oxygen_share(gas: Gas) -> Int {
+// The claims have their own figures, so that a slip in the panel's mixes can't change both sides.
+spec fn oxygen_share(plan: Plan, gas: Gas) -> Int {
   match gas {
     :helium => 0
     :oxygen => 1000
-    :air => 210
+    :topup => plan.job.panel.topup.units
   }
 }
 
@@ -23,7 +23,7 @@ spec fn added_by(step: Step, gauge: Int) -> Int {
 // The oxygen in the cylinder as the gauge passes `gauge` on the way up.
 spec fn oxygen_at(plan: Plan, gauge: Int) -> Int {
   plan.kept.units * plan.job.mix.oxygen.units
-    + plan.steps.sum(step => added_by(step, gauge) * oxygen_share(step.gas))
+    + plan.steps.sum(step => added_by(step, gauge) * oxygen_share(plan, step.gas))
 }
 
 spec fn is_too_rich_at(plan: Plan, gauge: Int) -> Bool {
@@ -77,7 +77,7 @@ proof fn richest_at_an_end(plan: Plan, index: StepIndex, gauge: Int) {
 
   claim if is_too_rich_at(plan, gauge) { is_too_rich_at(plan, from) or is_too_rich_at(plan, to) }
 
-  spec share = oxygen_share(step.gas)
+  spec share = oxygen_share(plan, step.gas)
   prove oxygen_at(plan, gauge) == oxygen_at(plan, from) + (gauge - from) * share
   prove oxygen_at(plan, to) == oxygen_at(plan, from) + (to - from) * share
 }
@@ -94,6 +94,7 @@ fn oxygen_after(plan: Plan, step_count: Int) -> Int {
     if step_count == 0 { plan.kept.units } else { plan.steps[step_count - 1].to.units },
   )
 
+  panel = plan.job.panel
   plan.kept.units * plan.job.mix.oxygen.units
-    + plan.steps[..step_count].sum(step => step.added().units * step.gas.mix.oxygen.units)
+    + plan.steps[..step_count].sum(step => step.added().units * panel.mix_of(step.gas).oxygen.units)
 }

@@ -1,6 +1,6 @@
 import ./job { Job }
 import ./plan { make_plan }
-import ./samples { top_up }
+import ./samples { top_up, with_nitrox }
 
 // Names what's too rich in the job's plan.
 fn warnings(job: Job) -> Text {
@@ -8,7 +8,7 @@ fn warnings(job: Job) -> Text {
   var names = List<Text>()
   if is_bleed_too_rich(plan) { names.push("bleed") }
   for index, step in plan.steps {
-    if is_step_too_rich(plan, index) { names.push("{step.gas}") }
+    if is_step_too_rich(plan, index) { names.push(job.panel.name_of(step.gas)) }
   }
 
   names.join(" ")
@@ -19,7 +19,7 @@ test "the fill order decides whether the mix gets too rich" {
   expect warnings(job) == ""
 
   // The helium starts on top of pure oxygen, though it ends at 21%.
-  expect warnings(Job { ..job, order: :oxygen_helium_air }) == "oxygen helium"
+  expect warnings(Job { ..job, order: :oxygen_helium_topup }) == "oxygen helium"
 }
 
 test "a step that adds nothing has no warning" {
@@ -46,4 +46,10 @@ test "bleeding a rich mix has a warning, even if none of it is kept" {
 
 test "equipment that's fit for pure oxygen never has a warning" {
   expect warnings(Job { ..top_up(50, "100/0", "100/0", 200), oxygen_limit: 100 }) == ""
+}
+
+test "a warning counts the oxygen in the nitrox" {
+  job = Job { ..with_nitrox(top_up(0, "21/0", "32/0", 232), 32), oxygen_limit: 31.9 }
+  expect warnings(job) == "32.0% nitrox"
+  expect warnings(Job { ..job, oxygen_limit: 32 }) == ""
 }

@@ -30,7 +30,7 @@ pub type Plan { pub readonly job: Job, pub readonly kept: Pressure, pub readonly
     @kept.units,
     tenths_of(@steps, :helium),
     tenths_of(@steps, :oxygen),
-    tenths_of(@steps, :air),
+    tenths_of(@steps, :topup),
   )
 
 pub type NoPlan = above_working_pressure | out_of_reach
@@ -49,8 +49,8 @@ pub fn make_plan(job: Job) -> Plan {
   claim if succeeds { result.job == job }
 
   // If there's any safe way to reach the target, there's a plan, and it bleeds no more.
-  claim every kept: Int, helium: Int, oxygen: Int, air: Int {
-    if job.fill_pressure <= job.working_pressure and reaches(job, kept, helium, oxygen, air) {
+  claim every kept: Int, helium: Int, oxygen: Int, topup: Int {
+    if job.fill_pressure <= job.working_pressure and reaches(job, kept, helium, oxygen, topup) {
       succeeds and kept <= result.kept.units
     }
   }

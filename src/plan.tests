@@ -1,4 +1,5 @@
 import ./job { Order }
+import ./panel { Panel }
 import ./samples { top_up }
 
 test "the steps give the pressures to reach, in the chosen order" {
@@ -6,18 +7,19 @@ test "the steps give the pressures to reach, in the chosen order" {
   expect make_plan(job).steps == [
     Step { gas: :helium, from: 80, to: 156.4 },
     Step { gas: :oxygen, from: 156.4, to: 167.9 },
-    Step { gas: :air, from: 167.9, to: 232 },
+    Step { gas: :topup, from: 167.9, to: 232 },
   ]
-  expect make_plan(Job { ..job, order: :oxygen_air_helium }).steps == [
+  expect make_plan(Job { ..job, order: :oxygen_topup_helium }).steps == [
     Step { gas: :oxygen, from: 80, to: 91.5 },
-    Step { gas: :air, from: 91.5, to: 155.6 },
+    Step { gas: :topup, from: 91.5, to: 155.6 },
     Step { gas: :helium, from: 155.6, to: 232 },
   ]
 }
 
 test "an order's name gives its gases" {
   order = each(Order.all)
-  expect "{order}" == order.name.replace("_", ", ")
+  (panel, name) = each((Panel {}, "air"), (Panel { topup: 32 }, "32.0% nitrox"))
+  expect order.name_on(panel) == order.name.replace("_", ", ").replace("topup", name)
 }
 
 test "the steps start from the bleed-down" {

@@ -6,44 +6,43 @@
 import ./gas { Bar, Gas, Pressure }
 import ./job { Job }
 
-const pure = Gas.oxygen.mix.oxygen.units
-const oxygen_in_air = Gas.air.mix.oxygen.units
+const pure = 1000  // 100%, in tenths.
 
-pub data Recipe { kept: Pressure, helium: Pressure, oxygen: Pressure, air: Pressure }
+pub data Recipe { kept: Pressure, helium: Pressure, oxygen: Pressure, topup: Pressure }
 
 pub fn Recipe.amount(self, gas: Gas) -> Pressure {
   match gas {
     :helium => @helium
     :oxygen => @oxygen
-    :air => @air
+    :topup => @topup
   }
 }
 
 // Whether keeping and adding these pressures, in tenths of a bar, gives the fill that's wanted.
-pub spec fn reaches(job: Job, kept: Int, helium: Int, oxygen: Int, air: Int) -> Bool {
-  total = kept + helium + oxygen + air
-  all_oxygen = kept * job.mix.oxygen.units + oxygen * 1000 + air * 210
+pub spec fn reaches(job: Job, kept: Int, helium: Int, oxygen: Int, topup: Int) -> Bool {
+  total = kept + helium + oxygen + topup
+  all_oxygen = kept * job.mix.oxygen.units + oxygen * 1000 + topup * job.panel.topup.units
   all_helium = kept * job.mix.helium.units + helium * 1000
   allowed = job.fill_pressure.units * job.tolerance.units
 
   0 <= kept <= job.pressure.units
     and helium >= 0
     and oxygen >= 0
-    and air >= 0
+    and topup >= 0
     and total == job.fill_pressure.units
     and -allowed <= all_oxygen - job.fill_pressure.units * job.target.oxygen.units <= allowed
     and -allowed <= all_helium - job.fill_pressure.units * job.target.helium.units <= allowed
 }
 
 pub spec fn Recipe.is_right_for(self, job: Job) -> Bool {
-  reaches(job, @kept.units, @helium.units, @oxygen.units, @air.units)
+  reaches(job, @kept.units, @helium.units, @oxygen.units, @topup.units)
 }
 
 // Returns the recipe that keeps the most of the old gas, or none if the target is out of reach.
 pub fn find_recipe(job: Job) -> Recipe? {
   claim if result is some(recipe) { recipe.is_right_for(job) }
-  claim every kept: Int, helium: Int, oxygen: Int, air: Int {
-    if reaches(job, kept, helium, oxygen, air) {
+  claim every kept: Int, helium: Int, oxygen: Int, topup: Int {
+    if reaches(job, kept, helium, oxygen, topup) {
       result is some(recipe) and kept <= recipe.kept.units
     }
   }
@@ -63,12 +62,13 @@ fn closest_recipe(job: Job, kept: Int) -> Recipe? {
   require 0 <= kept <= job.pressure.units, kept <= job.fill_pressure.units
 
   claim if result is some(recipe) { recipe.is_right_for(job) and recipe.kept.units == kept }
-  claim every helium: Int, oxygen: Int, air: Int {
-    if reaches(job, kept, helium, oxygen, air) { result is not none }
+  claim every helium: Int, oxygen: Int, topup: Int {
+    if reaches(job, kept, helium, oxygen, topup) { result is not none }
   }
 
   fill = job.fill_pressure.units
   room = fill - kept
+  topup_share = job.panel.topup.units
   slack = fill * job.tolerance.units
   helium_needed = fill * job.target.helium.units - kept * job.mix.helium.units
   oxygen_needed = fill * job.target.oxygen.units - kept * job.mix.oxygen.units
@@ -77,9 +77,9 @@ fn closest_recipe(job: Job, kept: Int) -> Recipe? {
 
   var best: Recipe? = none, best_miss = (0, 0)
   for helium in least_helium..most_helium + 1 {
-    oxygen = closest_oxygen(oxygen_needed, room - helium)
-    air = room - helium - oxygen
-    oxygen_miss = oxygen * pure + air * oxygen_in_air - oxygen_needed
+    oxygen = closest_oxygen(oxygen_needed, room - helium, topup_share)
+    topup = room - helium - oxygen
+    oxygen_miss = oxygen * pure + topup * topup_share - oxygen_needed
     if oxygen_miss.abs() > slack { continue }
 
     miss = ((helium * pure - helium_needed).abs(), oxygen_miss.abs())
@@ -89,7 +89,7 @@ fn closest_recipe(job: Job, kept: Int) -> Recipe? {
         kept: Bar.units(kept),
         helium: Bar.units(helium),
         oxygen: Bar.units(oxygen),
-        air: Bar.units(air),
+        topup: Bar.units(topup),
       }
     }
   }
@@ -97,10 +97,11 @@ fn closest_recipe(job: Job, kept: Int) -> Recipe? {
   best
 }
 
-// Returns how much of `room` to fill with oxygen, and not air, to come closest to `needed`.
-fn closest_oxygen(needed: Int, room: Int) -> Int {
-  require room >= 0
+// Returns how much of `room` to fill with oxygen, and not the top-up gas, to come closest to
+// `needed`.
+fn closest_oxygen(needed: Int, room: Int, topup_share: Int) -> Int {
+  require room >= 0, 0 <= topup_share < pure
 
-  gain = pure - oxygen_in_air
-  (needed - room * oxygen_in_air + gain / 2).floor_div(gain).clamp(0, room)
+  gain = pure - topup_share
+  (needed - room * topup_share + gain / 2).floor_div(gain).clamp(0, room)
 }

@@ -1,6 +1,7 @@
 // Jobs for the tests of several modules.
-import ./gas { Bar, FillPressure, Mix, Percent, Pressure, Share, parse_mix }
+import ./gas { Bar, FillPressure, Mix, Percent, Pressure, Share, TopupShare, parse_mix }
 import ./job { Job, Order }
+import ./panel { Panel }
 
 // A cylinder that's filled to its working pressure.
 pub fn top_up(pressure: Pressure, mix: Str, target: Str, fill_pressure: FillPressure) -> Job {
@@ -11,6 +12,10 @@ pub fn top_up(pressure: Pressure, mix: Str, target: Str, fill_pressure: FillPres
     target: parse_mix(target),
     fill_pressure,
   }
+}
+
+pub fn with_nitrox(job: Job, topup: TopupShare) -> Job {
+  Job { ..job, panel: Panel { ..job.panel, topup } }
 }
 
 // Jobs that have a plan, and are at the edges of what's printed and logged.
@@ -47,31 +52,34 @@ pub data Blend {
   bled: Tenths,
   helium: Tenths,
   oxygen: Tenths,
-  air: Tenths,
+  topup: Tenths,
   headroom: Tenths,
   mix: Mix,
   tolerance: BlendTolerance,
   oxygen_limit: Share,
   order: Order,
+  topup_share: TopupShare,
 }
 
 type Tenths = Int where 0 <= it <= 1000
 type BlendTolerance = Percent where 0.1 <= it <= 2  // This covers the rounding of the target.
 
 pub fn Blend.job(self) -> Job {
-  air = if @kept + @helium + @oxygen + @air == 0 { 1 } else { @air }
-  fill = @kept + @helium + @oxygen + air
+  topup = if @kept + @helium + @oxygen + @topup == 0 { 1 } else { @topup }
+  fill = @kept + @helium + @oxygen + topup
+  all_oxygen = @kept * @mix.oxygen.units + @oxygen * 1000 + topup * @topup_share.units
   Job {
     pressure: Bar.units(@kept + @bled),
     mix: @mix,
     working_pressure: Bar.units(fill + @headroom),
     target: Mix {
-      oxygen: Percent.units((@kept * @mix.oxygen.units + @oxygen * 1000 + air * 210) / fill),
+      oxygen: Percent.units(all_oxygen / fill),
       helium: Percent.units((@kept * @mix.helium.units + @helium * 1000) / fill),
     },
     fill_pressure: Bar.units(fill),
     tolerance: @tolerance,
     oxygen_limit: @oxygen_limit,
     order: @order,
+    panel: Panel { topup: @topup_share },
   }
 }

@@ -10,6 +10,7 @@ import ./fill_log { Fill }
 import ./gas { Pressure, parse_pressure }
 import ./job { Job }
 import ./log_text { NotALog }
+import ./panel { Panel }
 import ./plan { Plan, make_plan }
 import ./worksheet
 
@@ -53,7 +54,7 @@ pub fn run(log: Path) -> Bool {
 
   var dialog = Dialog(), is_log_sound = true
   Console.print("Trimix top-up console. Enter by itself takes the value in [brackets].")
-  var session = planned(enter_job(edit dialog))
+  var session = planned(enter_job(edit dialog, Panel {}))
   loop {
     invariant if session.plan is not none {
       last propose_plan returned shown and shown == session.plan
@@ -91,13 +92,16 @@ pub fn run(log: Path) -> Bool {
         changed = reenter_figure(edit dialog, job, figure)
         session.replan(edit dialog, changed)
       }
-      :action(:order) => session.replan(edit dialog, Job { ..job, order: choose_order(job.order) })
+      :action(:order) => {
+        order = choose_order(job.order, job.panel)
+        session.replan(edit dialog, Job { ..job, order })
+      }
       :action(:plan) => session.replan(edit dialog, job)
       :action(:log) => session.log_fill(edit dialog, log) catch NotLogged(failure) {
         io.print_error("trimix: the fill wasn't logged: {failure.reason}\n{failure.advice}")
         is_log_sound = false
       }
-      :action(:new) => session = planned(enter_job(edit dialog))
+      :action(:new) => session = planned(enter_job(edit dialog, job.panel))
       :action(:help) => say(describe_commands(job))
       :action(:quit) => break
     }

@@ -10,7 +10,7 @@ pub fn describe_job(job: Job) -> List<Text> {
   [
     "Cylinder: {job.pressure} bar of {job.mix}, working pressure {job.working_pressure} bar",
     "Target:   {job.fill_pressure} bar of {job.target}, tolerance {job.tolerance}",
-    "Order:    {job.order}, with an oxygen limit of {job.oxygen_limit}%",
+    "Order:    {job.order.name_on(job.panel)}, with an oxygen limit of {job.oxygen_limit}%",
   ]
 }
 
@@ -20,7 +20,8 @@ pub fn describe_no_plan(job: Job, reason: NoPlan) -> List<Text> {
       "No plan: {job.fill_pressure} bar is above the working pressure of {job.working_pressure} bar.",
     ]
     :out_of_reach => [
-      "No plan: helium, oxygen and air can't make {job.target}, however much is bled off.",
+      "No plan: helium, oxygen and {job.panel.name_of(:topup)} can't make {job.target}, "
+        + "however much is bled off.",
       "Change the target, or widen the tolerance.",
     ]
   }
@@ -68,7 +69,7 @@ fn describe_step(plan: Plan, number: Int, instruction: Instruction) -> List<Text
   claim result.size == if instruction.has_warning { 2 } else { 1 }
   claim result[0].starts_with(match instruction.work {
     :bleed => "{number}. Bleed down to {instruction.to} bar"
-    :add(gas) => "{number}. Add {gas} to {instruction.to} bar"
+    :add(gas) => "{number}. Add {plan.job.panel.name_of(gas)} to {instruction.to} bar"
   })
 
   claim if instruction.has_warning { result[1].starts_with("   WARNING: oxygen is above") }
@@ -76,7 +77,10 @@ fn describe_step(plan: Plan, number: Int, instruction: Instruction) -> List<Text
   Instruction { work, from, to, has_warning } = instruction
   line = match work {
     :bleed => "{number}. Bleed down to {to} bar (-{from - to})"
-    :add(gas) => "{number}. Add {gas} to {to} bar (+{to - from}), giving {mix_at(plan, to)}"
+    :add(gas) => {
+      name = plan.job.panel.name_of(gas)
+      "{number}. Add {name} to {to} bar (+{to - from}), giving {mix_at(plan, to)}"
+    }
   }
 
   if has_warning { [line, "   {warning(plan, "step {number}")}"] } else { [line] }
@@ -88,7 +92,9 @@ pub fn final_mix(plan: Plan) -> Mix { mix_at(plan, plan.job.fill_pressure) }
 fn mix_at(plan: Plan, gauge: Pressure) -> Mix {
   var charge = Charge(plan.kept, plan.job.mix)
   for step in plan.steps {
-    if step.to <= gauge { charge += Charge(step.added(), step.gas.mix) }
+    if step.to <= gauge {
+      charge += Charge(step.added(), plan.job.panel.mix_of(step.gas))
+    }
   }
 
   charge.mix()

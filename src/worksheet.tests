@@ -62,7 +62,7 @@ test "a tenth of a bar is a step like any other" {
 }
 
 test "oxygen that goes in last has its warning" {
-  job = Job { ..top_up(0, "21/0", "50/0", 200), order: :helium_air_oxygen }
+  job = Job { ..top_up(0, "21/0", "50/0", 200), order: :helium_topup_oxygen }
   expect describe_steps(make_plan(job)) == [
     "1. Add air to 126.6 bar (+126.6), giving 21.0/0.0",
     "2. Add oxygen to 200.0 bar (+73.4), giving 50.0/0.0",

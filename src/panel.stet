@@ -1,0 +1,29 @@
+// The gases on the blender's panel, which stay the same from one cylinder to the next.
+import ./gas { Gas, Mix, TopupShare }
+
+pub const oxygen_in_air: TopupShare = 21
+
+pub data Panel {
+  topup: TopupShare = oxygen_in_air,  // The oxygen in the top-up gas.
+}
+
+pub fn Panel.has_nitrox(self) -> Bool { @topup != oxygen_in_air }
+
+pub fn Panel.mix_of(self, gas: Gas) -> Mix {
+  match gas {
+    :helium => Mix { oxygen: 0, helium: 100 }
+    :oxygen => Mix { oxygen: 100, helium: 0 }
+    :topup => Mix { oxygen: @topup, helium: 0 }
+  }
+}
+
+pub fn Panel.name_of(self, gas: Gas) -> Text {
+  match gas {
+    :helium => "helium"
+    :oxygen => "oxygen"
+    :topup => if @has_nitrox() { "{@topup}% nitrox" } else { "air" }
+  }
+}
+
+expect Panel {}.name_of(:topup) == "air"
+expect Panel { topup: 21.1 }.name_of(:topup) == "21.1% nitrox"
