@@ -3,7 +3,7 @@ import io
 import time
 import ./gas { Bar, Gas, Mix }
 import ./instructions { instructions_for }
-import ./log_text { Cell, header_line, row_line, text_to_add }
+import ./log_text { Cell, header_line, nitrox_column, row_line, with_row }
 import ./oxygen { is_ever_too_rich }
 import ./plan { Plan, tenths_of }
 import ./worksheet { final_mix }
@@ -37,10 +37,7 @@ pub fn append(path: Path, fill: Fill) {
   } else {
     // The file is replaced whole. Adding to it in place could leave a part of a row, or one that
     // failed to sync and so takes the next with it.
-    io.update(path, found => {
-      contents = found else []
-      concat([contents, text_to_add(contents, cells)])
-    })
+    io.update(path, found => with_row(found else [], cells))
   }
 }
 
@@ -55,6 +52,7 @@ fn is_stream(path: Path) -> Bool {
 fn cells_of(fill: Fill) -> List<Cell> {
   plan = fill.plan
   job = plan.job
+  (air, nitrox) = air_and_nitrox(plan)
   [
     ("time", time.format(fill.finished)),
     ("cylinder", on_one_line(fill.cylinder)),
@@ -64,7 +62,7 @@ fn cells_of(fill: Fill) -> List<Cell> {
     ("bled_bar", "{plan.bleed()}"),
     ("helium_bar", "{added(plan, :helium)}"),
     ("oxygen_bar", "{added(plan, :oxygen)}"),
-    ("air_bar", "{added(plan, :topup)}"),
+    ("air_bar", "{air}"),
     ("order", job.order.name_on(job.panel)),
     ("fill_bar", "{job.fill_pressure}"),
     ("target_mix", "{job.target}"),
@@ -73,6 +71,7 @@ fn cells_of(fill: Fill) -> List<Cell> {
     ("analysed_mix", if fill.analysed is some(mix) { "{mix}" } else { "" }),
     ("oxygen_limit", "{job.oxygen_limit}"),
     ("warnings", warnings(fill)),
+    (nitrox_column, "{nitrox}"),
   ]
 }
 
@@ -92,6 +91,15 @@ fn added(plan: Plan, gas: Gas) -> Bar {
 
   step = plan.steps.first_where(step => step.gas == gas) else panic("an order has every gas")
   step.added()
+}
+
+fn air_and_nitrox(plan: Plan) -> (Bar, Bar) {
+  // All of the top-up gas is in one or the other, and it's only air at 21%.
+  claim result.0.units + result.1.units == tenths_of(plan.steps, :topup)
+  claim if plan.job.panel.topup == 21 { result.1 == 0 } else { result.0 == 0 }
+
+  topup = added(plan, :topup)
+  if plan.job.panel.has_nitrox() { (0, topup) } else { (topup, 0) }
 }
 
 fn warnings(fill: Fill) -> Text {

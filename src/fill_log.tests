@@ -4,7 +4,7 @@ import ./gas { parse_mix }
 import ./job { Job }
 import ./log_text { NotALog }
 import ./plan { make_plan }
-import ./samples { top_up }
+import ./samples { top_up, with_nitrox }
 
 fn fill_of(job: Job, cylinder: Str, analysed: Mix?) -> Fill {
   Fill { plan: make_plan(job), cylinder, analysed, finished: Moment.epoch() }
@@ -17,13 +17,13 @@ test "the log has one header, and a row for each fill"
   append("log", fill_of(top_up(150, "50/0", "32/0", 200), "=Ann, stage", parse_mix("33/0")))
   expect io.read_text("log").lines() == [
     "time,cylinder,working_bar,start_bar,start_mix,bled_bar,helium_bar,oxygen_bar,air_bar,order,"
-      + "fill_bar,target_mix,tolerance,planned_mix,analysed_mix,oxygen_limit,warnings",
+      + "fill_bar,target_mix,tolerance,planned_mix,analysed_mix,oxygen_limit,warnings,nitrox_bar",
     `1970-01-01T00:00:00.000Z,Twin 12,232.0,80.0,21.0/35.0,0.0,75.5,11.3,63.2,"oxygen, air, helium",`
-      + "230.0,18.0/45.0,0.5,18.0/45.0,,40.0,",
+      + "230.0,18.0/45.0,0.5,18.0/45.0,,40.0,,0.0",
     // A name that a spreadsheet would run as a formula is marked, and its whole row is quoted.
     `"1970-01-01T00:00:00.000Z","'=Ann, stage","200.0","150.0","50.0/0.0","70.0","1.0","0.0",`
       + `"119.0","helium, oxygen, air","200.0","32.0/0.0","0.5","32.5/0.5","33.0/0.0","40.0",`
-      + `"oxygen above limit; analysed mix off target"`,
+      + `"oxygen above limit; analysed mix off target","0.0"`,
   ]
 }
 
@@ -127,7 +127,7 @@ test "however the columns are edited, each value is under its own name or nothin
   edits: ColumnEdits,
   is_from_excel: Bool,
 ) with Fs, Disk, FileInfo, FileControl = FakeDisk.new() {
-  fill = fill_of(top_up(15, "50/10", "32/20", 20), "A", parse_mix("33/19"))
+  fill = fill_of(with_nitrox(top_up(15, "50/10", "32/20", 20), 25), "A", parse_mix("33/19"))
   append("log", fill)
   [names, values] = csv.rows(io.read_text("log"), ',') else panic("a header and a row")
 
@@ -145,13 +145,59 @@ test "however the columns are edited, each value is under its own name or nothin
   before = "{if is_from_excel { "\u{feff}" } else { "" }}{writer.take_text()}"
   io.save("log", before)
 
-  if names.all(name => columns.has(name)) {
+  if names.all(name => name == "nitrox_bar" or columns.has(name)) {
     append("log", fill)
     expect last_values(names) == values
   } else {
     expect append("log", fill) fails NotALog { .. }
     expect io.read_text("log") == before
   }
+}
+
+test "the top-up gas is logged as air or as nitrox, and never as both"
+    with Fs, Disk, FileInfo, FileControl = FakeDisk.new() {
+  names: List<Text> = ["air_bar", "nitrox_bar", "order"]
+  append("log", fill_of(top_up(60, "21/0", "21/0", 232), "A", none))
+  expect last_values(names) == ["172.0", "0.0", "helium, oxygen, air"]
+  append("log", fill_of(with_nitrox(top_up(60, "21.1/0", "21.1/0", 232), 21.1), "A", none))
+  expect last_values(names) == ["0.0", "172.0", "helium, oxygen, 21.1% nitrox"]
+}
+
+const old_header =
+  "time,cylinder,working_bar,start_bar,start_mix,bled_bar,helium_bar,oxygen_bar,air_bar,order,"
+    + "fill_bar,target_mix,tolerance,planned_mix,analysed_mix,oxygen_limit,warnings"
+
+test "an older log gets the nitrox column once, and keeps every other byte"
+    with Fs, Disk, FileInfo, FileControl = FakeDisk.new() {
+  fill = fill_of(with_nitrox(top_up(5, "32/0", "32/0", 20), 32), "A", none)
+  append("new", fill)
+  row = "{io.read_text("new").lines()[1]}\n"
+
+  // The blender's own column may have a line break, or a Latin-1 byte, in its name.
+  start = each("", "\u{feff}", "\u{feff}\r\n\n")
+  own_column = each(concat([""]), concat([",\"a \"\"\r\nnote\""]), concat([",caf", [0xe9]]))
+  (rest, mend) = each(
+    (concat([""]), "\n"),
+    (concat(["\n"]), ""),
+    (concat(["\r\n1,Ren", [0xe9], ",7\" stage\r\n"]), ""),
+    (concat(["\n1,\"torn"]), "\"\n"),
+  )
+
+  io.save("log", concat([start, old_header, own_column, rest]))
+  append("log", fill)
+  append("log", fill)
+  added = if own_column.is_empty() { row } else { row.replace(",15.0\n", ",,15.0\n") }
+  expect io.read("log")
+    == concat([start, old_header, own_column, ",nitrox_bar", rest, mend, added.repeat(2)])
+}
+
+test "a log that lacks another column too is left alone"
+    with Fs, Disk, FileInfo, FileControl = FakeDisk.new() {
+  before = "{old_header.replace("air_bar,", "")}\n"
+  io.save("log", before)
+  fill = fill_of(top_up(8, "21/35", "18/45", 20), "A", none)
+  expect append("log", fill) fails NotALog { missing_column: "air_bar" }
+  expect io.read_text("log") == before
 }
 
 test "a log that's blank, or whose first write was torn at any byte, gets a whole header"

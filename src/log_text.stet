@@ -8,28 +8,53 @@ pub type Cell = (Str, Text)
 
 pub data NotALog { missing_column: Text }
 
+// Logs that were begun before the console knew of nitrox don't have this column.
+pub const nitrox_column = "nitrox_bar"
+
 const line_ends = ascii_set("\r\n")
 
 pub fn header_line(cells: [Cell]) -> Text { csv_line(cells.map(((name, _)) => Text(name))) }
 
 pub fn row_line(cells: [Cell]) -> Text { csv_line(cells.map(((_, value)) => value)) }
 
-// Returns what to add to a log so that these cells are its next row, each under its own name.
-pub fn text_to_add(contents: [u8], cells: [Cell]) -> Text {
+// Returns the log with these cells as its next row, each under its own name.
+pub fn with_row(contents: [u8], cells: [Cell]) -> List<u8> {
   whole = contents.utf8_lossy()
   unmarked = whole.trim_prefix("\u{feff}")
   log = unmarked[unmarked.bytes.skip(0, line_ends)..]
 
   // The log is new, or its header was torn.
-  if header_line(cells).strip_prefix(log) is some(rest) { return "{rest}{row_line(cells)}" }
+  if header_line(cells).strip_prefix(log) is some(rest) {
+    return concat([contents, rest, row_line(cells)])
+  }
 
-  columns = first_row(log)
+  var columns = first_row(log)
+  is_older_log = not columns.any(column => column == nitrox_column)
+  if is_older_log { columns.push(nitrox_column) }
   for (name, _) in cells {
     if not columns.any(column => column == name) { fail NotALog { missing_column: name } }
   }
 
   values = columns.map(column => Text(cells.first_where(((name, _)) => name == column)?.1 else ""))
-  "{end_of_last_row(log)}{csv_line(values)}"
+  ending = "{end_of_last_row(log)}{csv_line(values)}"
+  if not is_older_log { return concat([contents, ending]) }
+
+  at = end_of_header(contents)
+  concat([contents[..at], ",{nitrox_column}", contents[at..], ending])
+}
+
+// Returns where the last cell ends in a header that `first_row` has read, whose quotes are
+// therefore in pairs. It counts the file's own bytes, since a spreadsheet may not have saved it as
+// UTF-8.
+fn end_of_header(contents: [u8]) -> Size {
+  var is_in_quotes = false, is_in_header = false  // Blank lines may come first.
+  for at, byte in contents {
+    if byte == '"' { is_in_quotes = not is_in_quotes }
+    if byte == ',' { is_in_header = true }
+    if line_ends.has(byte) and is_in_header and not is_in_quotes { return at }
+  }
+
+  contents.size
 }
 
 // It has no cells if the text doesn't begin as CSV.

@@ -423,6 +423,7 @@ fn expect_logged(job: Job, cylinder: Cylinder) {
     cells.push(("{gas}_bar", from_tenths(added)))
   }
 
+  cells.push(("nitrox_bar", "0.0"))
   for (column, value) in cells {
     expect (column, logged("fills.csv", column)) == (column, [value])
   }
@@ -649,7 +650,7 @@ test "a fill has its own row after the log was edited by hand" with scenarios {
   with_tool(() => {
     _ = output_for("{top_up}log\nA\n\n")
     log = read_file("fills.csv") else panic("A was logged")
-    write_file("fills.csv", "{log.trim_end()}{ending}")
+    write_file("fills.csv", "{log.cut_last(',').0},{ending}")  // It takes the last cell's place.
     expect reply_to("log\nB\n\n").contains("The fill is logged.")
     expect logged("fills.csv", "cylinder") == ["A", "B"]
   })
