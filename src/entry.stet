@@ -2,6 +2,7 @@
 import ./dialog { Dialog, choose_by_number, pick }
 import ./gas {
   BadEntry, Gas, Mix, Pressure, parse_fill_pressure, parse_mix, parse_pressure, parse_share,
+  parse_topup,
 }
 import ./job { Job, Order, usual_oxygen_limit, usual_tolerance }
 import ./panel { Panel }
@@ -14,6 +15,7 @@ pub table Figure | question: Str {
   fill           | "Fill pressure (bar)"
   tolerance      | "Tolerance (percentage points)"
   limit          | "Equipment's oxygen limit (%)"
+  topup          | "Top-up gas (oxygen %)"
 }
 
 pub fn enter_job(edit dialog: Dialog, panel: Panel) -> Job {
@@ -59,6 +61,7 @@ pub fn Figure.value_in(self, job: Job) -> Text {
     :fill => "{job.fill_pressure}"
     :tolerance => "{job.tolerance}"
     :limit => "{job.oxygen_limit}"
+    :topup => "{job.panel.topup}"
   }
 }
 
@@ -71,6 +74,7 @@ pub fn with_figure(job: Job, figure: Figure, text: Str) -> Job {
     :fill => Job { ..job, fill_pressure: parse_fill_pressure(text) }
     :tolerance => Job { ..job, tolerance: parse_share(text) }
     :limit => Job { ..job, oxygen_limit: parse_share(text) }
+    :topup => Job { ..job, panel: Panel { ..job.panel, topup: parse_topup(text) } }
   }
 }
 

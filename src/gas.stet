@@ -23,6 +23,7 @@ pub table BadEntry | message: Str {
   pressure         | "Enter a pressure from 0 to 1000 bar, in whole tenths, such as 82.5."
   fill_pressure    | "Enter a pressure from 0.1 to 1000 bar, in whole tenths, such as 232."
   share            | "Enter a percentage from 0 to 100, in whole tenths."
+  topup            | "Enter a percentage from 21 to 40, in whole tenths."
   mix              | "Enter the oxygen and helium percentages, such as 18/45, or 32/0 for nitrox."
   mix_total        | "Oxygen and helium can't add up to more than 100%."
 }
@@ -40,6 +41,11 @@ pub fn parse_fill_pressure(text: Str) -> FillPressure {
 pub fn parse_share(text: Str) -> Share {
   percent = Percent.read(text.trim()) else fail BadEntry.share
   Share.of(percent) else fail BadEntry.share
+}
+
+pub fn parse_topup(text: Str) -> TopupShare {
+  percent = Percent.read(text.trim()) else fail BadEntry.topup
+  TopupShare.of(percent) else fail BadEntry.topup
 }
 
 // A lone number isn't taken as nitrox, since the blender may have meant to give the helium next.

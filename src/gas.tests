@@ -10,6 +10,11 @@ test "a fill pressure isn't zero" {
   expect parse_fill_pressure(each("0", "3000")) fails :fill_pressure
 }
 
+test "a top-up gas has 21 to 40% oxygen" {
+  expect parse_topup("21") == 21 and parse_topup(" 40.0 ") == 40
+  expect parse_topup(each("20.9", "40.1", "32.05", "32/0", "air", "")) fails :topup
+}
+
 test "a mix gives oxygen and then helium" {
   expect parse_mix("18/45") == Mix { oxygen: 18, helium: 45 }
   expect parse_mix("20.5 / 79.5") == Mix { oxygen: 20.5, helium: 79.5 }

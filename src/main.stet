@@ -2,19 +2,23 @@ import cli
 import io
 import screen_io { Interrupted }
 import system
+import ./gas { TopupShare }
+import ./panel { Panel, oxygen_in_air }
 import ./session
 
-// Plans the helium, oxygen and air that top up a diving cylinder.
+// Plans the helium, oxygen and air or nitrox that top up a diving cylinder.
 data Options {
-  log: cli.File?,  // add finished fills to this file, in place of fills.csv
+  log: cli.File?,                     // add finished fills to this file, in place of fills.csv
+  topup: TopupShare = oxygen_in_air,  // the oxygen in the top-up gas
 }
 
-Options is cli.Cli { log as "--log FILE" }
+Options is cli.Cli { log as "--log FILE", topup as "--topup PERCENT" }
 
 fn main() -> u8 {
   options = cli.read<Options>("trimix") catch e { return cli.report(e) }
   log: Path = if options.log is some(file) { file.path() } else { "fills.csv" }
-  is_log_sound = session.run(log) catch e {
+  panel = Panel { topup: options.topup }
+  is_log_sound = session.run(log, panel) catch e {
     return match e {
       Interrupted(_) => io.report(1, "trimix: stopped before the question was answered")
       io.Error(reason) => io.report(1, "trimix: {reason}")

@@ -9,7 +9,7 @@ import ./blender { Cylinder, follow, from_tenths, gas_names }
 import ./gas { Bar, Mix, parse_mix }
 import ./job { Job, Order }
 import ./plan { Plan, make_plan }
-import ./samples { Blend, edge_jobs }
+import ./samples { Blend, edge_jobs, with_nitrox }
 
 // The answers that enter a job, with every default taken.
 const top_up = "80\n21/35\n232\n18/45\n\n\n\n\n"
@@ -21,8 +21,8 @@ const agreed = "150\n10/70\n232\n21/35\n\n\n\n1\ny\n"
 fn with_tool(scene: fn()) { scenarios.run(main, autostart: false, scene) }
 
 // Returns what a session prints, which has to end well.
-fn output_for(input: [u8]) -> Text {
-  finished = run_command("", input)
+fn output_for(input: [u8], options: Str = "") -> Text {
+  finished = run_command(options, input)
   expect (finished.exit_code, finished.stderr) == (0, "")
   finished.stdout
 }
@@ -124,6 +124,17 @@ fn last_worksheet(output: Str) -> Text {
   output.split_text("\nCylinder: ").last() else panic("a split has at least one part")
 }
 
+// Returns the lines that answer each job's figures, as far as the next command.
+fn plans_in(output: Str) -> List<Text> {
+  var lines = List<Text>()
+  for sheet in output.split_text("\nCylinder: ").list()[1..] {
+    [_, plan, ..] = sheet.split_text("\n\n").list() else panic("a blank line follows the figures")
+    for line in plan.lines() { lines.push(line) }
+  }
+
+  lines
+}
+
 test "changing a figure gives the same plan as entering it that way" with scenarios {
   (change, entered) = each(
     ("pressure 60.5", "60.5\n21/35\n232\n18/45\n\n\n\n"),
@@ -220,11 +231,11 @@ test "typing oxygen helium air in the menu doesn't plan helium first" with scena
 }
 
 test "gases that are typed in the menu give that fill order, or none" with scenarios {
-  job = Job { ..small_job, order: each(Order.all) }
+  job = with_nitrox(Job { ..small_job, order: each(Order.all) }, each(21, 32))
   gases = gas_names(job)[..each(2, 3)]
   between = each(" ", ", ", ",", "\r")
   with_tool(() => {
-    console = start_command("", has_terminal: true)
+    console = start_command(options_for(job), has_terminal: true)
     press(console, "80\r21/35\r232\r18/45\r\r\r\r", "Fill order")
     console.type_text("{gases.join(between)}\r")
     if becomes_true(1s, () => screen(console).contains("Order: ")) {
@@ -354,10 +365,12 @@ fn answers_for(job: Job) -> Text {
     + "{job.tolerance}\n{job.oxygen_limit}\n{Int(job.order) + 1}\n"
 }
 
+fn options_for(job: Job) -> Text { "--topup {job.panel.topup}" }
+
 // Enters the job, agrees to any bleed-down, follows the lines that are printed, and logs the fill.
 fn fill_and_log(job: Job) {
   // If there's no question, the y is just an unknown command.
-  output = output_for("{answers_for(job)}y\nlog\nA\n\n")
+  output = output_for("{answers_for(job)}y\nlog\nA\n\n", options_for(job))
   [_, figures, sheet, ..] = output.split_text("\n\n").list() else panic("no worksheet")
   expect figures.lines() == [
     "Cylinder: {job.pressure} bar of {job.mix}, working pressure {job.working_pressure} bar",
@@ -418,12 +431,17 @@ fn expect_logged(job: Job, cylinder: Cylinder) {
     ("warnings", if cylinder.was_too_rich { "oxygen above limit" } else { "" }),
   ]
 
-  for gas in ["helium", "oxygen", "air"] {
+  nitrox = "{job.panel.topup}% nitrox"
+  for (column, gas) in [
+    ("helium_bar", "helium"),
+    ("oxygen_bar", "oxygen"),
+    ("air_bar", "air"),
+    ("nitrox_bar", nitrox[..]),
+  ] {
     added = cylinder.added.sum(((name, tenths)) => if name == gas { tenths } else { 0 })
-    cells.push(("{gas}_bar", from_tenths(added)))
+    cells.push((column, from_tenths(added)))
   }
 
-  cells.push(("nitrox_bar", "0.0"))
   for (column, value) in cells {
     expect (column, logged("fills.csv", column)) == (column, [value])
   }
@@ -436,7 +454,7 @@ test "what's asked, printed and logged is the same fill, at the edges" with scen
 
 test "what's asked, printed and logged is the same fill, for any blend" (blend: Blend)
     with scenarios {
-  with_tool(() => fill_and_log(Blend { ..blend, topup_share: 21 }.job()))
+  with_tool(() => fill_and_log(blend.job()))
 }
 
 test "the least bleed-down can be declined" with scenarios {
@@ -710,6 +728,57 @@ test "a wrong option is refused before any question" with scenarios {
   })
 }
 
+test "a bad value for the panel is refused by its option's name" with scenarios {
+  (option, value) = each(("--topup", "41"), ("--topup", "20.9"), ("--topup", "32.05"))
+  with_tool(() => {
+    finished = run_command("{option} {value}", top_up)
+    expect (finished.exit_code, finished.stdout) == (2, "")
+    expect finished.stderr.contains(option)
+  })
+}
+
+test "nitrox is named and logged as nitrox, in an older log too, and new keeps it" with scenarios {
+  header = "time,cylinder,working_bar,start_bar,start_mix,bled_bar,helium_bar,oxygen_bar,air_bar,"
+    + "order,fill_bar,target_mix,tolerance,planned_mix,analysed_mix,oxygen_limit,warnings"
+  old_row = "2027-01-05T09:30:00Z,Twin 12,232.0,150.0,10.0/70.0,32.4,0.0,16.4,98.0,"
+    + `"helium, oxygen, air",232.0,21.0/35.0,0.5,21.0/35.5,21.1/35.3,40.0,`
+  menu = """
+      1) helium, oxygen, 32.0% nitrox
+      2) oxygen, helium, 32.0% nitrox
+      3) helium, 32.0% nitrox, oxygen
+      4) oxygen, 32.0% nitrox, helium
+      5) 32.0% nitrox, helium, oxygen
+      6) 32.0% nitrox, oxygen, helium
+    Fill order [1]:
+    """
+  with_tool(() => {
+    write_file("fills.csv", "{header}\n{old_row}\n")
+    output = output_for(
+      "50\n21/35\n232\n21/35\n\n\n\n1\nlog\nTwin 12\n21.1/34.8\n"
+        + "new\n60\n21/0\n232\n21/0\n\n\n\n1\ntopup 21\nlog\nStage 7\n\n",
+      "--topup 32",
+    )
+
+    expect output.count("limit (%) [40.0]:\n{menu}") == 2
+    expect output.count("Order:    helium, oxygen, 32.0% nitrox, with an oxygen limit") == 2
+    expect plans_in(output) == [
+      "1. Add helium to 113.7 bar (+63.7), giving 9.2/71.4",
+      "2. Add oxygen to 114.2 bar (+0.5), giving 9.6/71.1",
+      "3. Add 32.0% nitrox to 232.0 bar (+117.8), giving 21.0/35.0",
+      "Result: 232.0 bar of 21.0/35.0. Analyse it before use.",
+      "No plan: helium, oxygen and 32.0% nitrox can't make 21.0/0.0, however much is bled off.",
+      "Change the target, or widen the tolerance.",
+      "1. Add air to 232.0 bar (+172.0), giving 21.0/0.0",
+      "Result: 232.0 bar of 21.0/0.0. Analyse it before use.",
+    ]
+
+    log = read_file("fills.csv") else panic("the log is still there")
+    expect log.starts_with("{header},nitrox_bar\n{old_row}\n")
+    expect csv.rows(log, ',')[2..].map(row => [row[8], row[17], row[9]].join("|"))
+      == ["0.0|117.8|helium, oxygen, 32.0% nitrox", "172.0|0.0|helium, oxygen, air"]
+  })
+}
+
 type Move =
   | pressure
   | ask_pressure
@@ -719,6 +788,7 @@ type Move =
   | fill
   | tolerance
   | limit
+  | topup
   | order
   | new
   | plan
@@ -741,8 +811,9 @@ fn Turn.apply_to(self, edit job: Job) -> Text {
     :fill => job.fill_pressure = if @is_high { 23.2 } else { 20 }
     :tolerance => job.tolerance = if @is_high { 1 } else { 0.5 }
     :limit => job.oxygen_limit = if @is_high { 100 } else { 21 }
+    :topup => job.panel.topup = if @is_high { 32 } else { 21 }
     :order => job.order = if @is_high { :topup_oxygen_helium } else { :oxygen_helium_topup }
-    :new => job = small_job
+    :new => job = Job { ..small_job, panel: job.panel }
     :ask_pressure | :plan | :typo | :log => {}
   }
 
@@ -755,6 +826,7 @@ fn Turn.apply_to(self, edit job: Job) -> Text {
     :fill => "fill\n{job.fill_pressure}\n"
     :tolerance => "tolerance {job.tolerance}\n"
     :limit => "limit {job.oxygen_limit}\n"
+    :topup => "topup {job.panel.topup}\n"
     :order => "order\n{Int(job.order) + 1}\n"
     :new => "new\n{answers_for(job)}"
     :plan => "plan\n"

@@ -35,7 +35,7 @@ spec fn is_last_reading(pressure: Pressure) -> Bool {
 }
 
 // Returns whether every write to the log succeeded.
-pub fn run(log: Path) -> Bool {
+pub fn run(log: Path, panel: Panel) -> Bool {
   // The log only ever gets the plan that was last shown, and a write that fails is never forgotten.
   claim before fill_log.append(_, fill) { last propose_plan returned shown and shown == fill.plan }
 
@@ -54,7 +54,7 @@ pub fn run(log: Path) -> Bool {
 
   var dialog = Dialog(), is_log_sound = true
   Console.print("Trimix top-up console. Enter by itself takes the value in [brackets].")
-  var session = planned(enter_job(edit dialog, Panel {}))
+  var session = planned(enter_job(edit dialog, panel))
   loop {
     invariant if session.plan is not none {
       last propose_plan returned shown and shown == session.plan
