@@ -46,13 +46,14 @@ fn Cylinder.bleed_to(edit self, job: Job, pressure: Int) -> Bool {
 // Adds a tenth of a bar at a time, and returns whether the mix was ever too rich.
 fn Cylinder.add_to(edit self, job: Job, gas: Str, pressure: Int) -> Bool {
   expect @pressure < pressure <= job.working_pressure.units
-  (oxygen, helium) = match gas {
-    "helium" => (0, 1000)
-    "oxygen" => (1000, 0)
-    _ if gas == topup_name(job) => (job.panel.topup.units, 0)
+  (oxygen, helium, supply) = match gas {
+    "helium" => (0, 1000, job.panel.helium)
+    "oxygen" => (1000, 0, job.panel.oxygen)
+    _ if gas == topup_name(job) => (job.panel.topup.units, 0, job.panel.bank)
     else => panic("no such gas")
   }
 
+  if supply is :up_to(highest) { expect pressure <= highest.units }
   @added.push((gas, pressure - @pressure))
   var was_too_rich = @is_too_rich(job)
   while @pressure < pressure {

@@ -19,6 +19,9 @@ pub Mix is Shown {
 // The top-up gas is air or nitrox, as the panel says.
 pub type Gas = helium | oxygen | topup
 
+// The highest pressure that one gas can fill a cylinder to.
+pub type Supply = unlimited | up_to(Pressure)
+
 pub table BadEntry | message: Str {
   pressure         | "Enter a pressure from 0 to 1000 bar, in whole tenths, such as 82.5."
   fill_pressure    | "Enter a pressure from 0.1 to 1000 bar, in whole tenths, such as 232."

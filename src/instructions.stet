@@ -46,6 +46,11 @@ pub fn instructions_for(plan: Plan) -> List<Instruction> {
       and each.to <= job.working_pressure
   }
 
+  // No gas is added above its supply.
+  claim every each in result {
+    if each.work is :add(gas) { job.panel.delivers(gas, each.to.units) }
+  }
+
   // Following them bleeds just what was planned, and gives the target within the tolerance.
   claim job.pressure.units + rise(result, :bleed) == plan.kept.units
   claim reaches(

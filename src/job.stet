@@ -30,3 +30,6 @@ pub data Job {
   order: Order = :helium_oxygen_topup,
   panel: Panel = Panel {},
 }
+
+// The same job, with every supply at `any`.
+pub fn Job.with_full_supplies(self) -> Job { Job { ..self, panel: @panel.without_limits() } }

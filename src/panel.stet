@@ -1,11 +1,37 @@
 // The gases on the blender's panel, which stay the same from one cylinder to the next.
-import ./gas { Gas, Mix, TopupShare }
+import ./gas { Gas, Mix, Supply, TopupShare }
 
 pub const oxygen_in_air: TopupShare = 21
 
 pub data Panel {
   topup: TopupShare = oxygen_in_air,  // The oxygen in the top-up gas.
+  helium: Supply = :unlimited,
+  oxygen: Supply = :unlimited,
+  bank: Supply = :unlimited,
 }
+
+// Whether a step may add this gas until the gauge shows `gauge` tenths of a bar.
+pub spec fn Panel.delivers(self, gas: Gas, gauge: Int) -> Bool {
+  supply = match gas {
+    :helium => @helium
+    :oxygen => @oxygen
+    :topup => @bank
+  }
+
+  if supply is :up_to(pressure) { gauge <= pressure.units } else { true }
+}
+
+pub fn Panel.supply_of(self, gas: Gas) -> Supply {
+  match gas {
+    :helium => @helium
+    :oxygen => @oxygen
+    :topup => @bank
+  }
+}
+
+pub fn Panel.without_limits(self) -> Panel { Panel { topup: @topup } }
+
+pub fn Panel.has_limits(self) -> Bool { self != @without_limits() }
 
 pub fn Panel.has_nitrox(self) -> Bool { @topup != oxygen_in_air }
 

@@ -1,7 +1,7 @@
 // Lays a recipe out as steps, in the blender's order.
 import ./gas { Bar, Gas, Pressure }
 import ./job { Job }
-import ./recipe { Recipe, find_recipe, reaches }
+import ./recipe { Recipe, can_blend, find_recipe, reaches }
 
 // A step that has nothing to add ends where it starts.
 pub data Step { gas: Gas, from: Pressure, to: Pressure }
@@ -24,6 +24,11 @@ pub type Plan { pub readonly job: Job, pub readonly kept: Pressure, pub readonly
   // No step goes above the working pressure.
   claim every step in @steps { step.to <= @job.working_pressure }
 
+  // No step that adds a gas ends above that gas's supply.
+  claim every step in @steps {
+    if step.from < step.to { @job.panel.delivers(step.gas, step.to.units) }
+  }
+
   // Following the steps gives the target, within the tolerance.
   claim reaches(
     @job,
@@ -33,7 +38,7 @@ pub type Plan { pub readonly job: Job, pub readonly kept: Pressure, pub readonly
     tenths_of(@steps, :topup),
   )
 
-pub type NoPlan = above_working_pressure | out_of_reach
+pub type NoPlan = above_working_pressure | out_of_reach | short_supplies
 
 pub fn Step.added(self) -> Bar { @to - @from }
 
@@ -48,19 +53,35 @@ pub fn make_plan(job: Job) -> Plan {
   claim never panics
   claim if succeeds { result.job == job }
 
-  // If there's any safe way to reach the target, there's a plan, and it bleeds no more.
+  // If there's any safe way to reach the target with these supplies and in this order, there's a
+  // plan, and it bleeds no more.
   claim every kept: Int, helium: Int, oxygen: Int, topup: Int {
-    if job.fill_pressure <= job.working_pressure and reaches(job, kept, helium, oxygen, topup) {
+    if job.fill_pressure <= job.working_pressure and can_blend(job, kept, helium, oxygen, topup) {
       succeeds and kept <= result.kept.units
     }
   }
 
+  // The supplies are blamed exactly when fuller ones would do.
+  claim (fails NoPlan.short_supplies)
+    == (fails and smallest_bleed(job.with_full_supplies()) is not none)
+  claim smallest_bleed(job) == if succeeds { some(result.bleed()) } else { none }
+
   if job.fill_pressure > job.working_pressure { fail NoPlan.above_working_pressure }
-  recipe = find_recipe(job) else fail NoPlan.out_of_reach
+  recipe = find_recipe(job) else {
+    is_short = job.panel.has_limits() and find_recipe(job.with_full_supplies()) is not none
+    fail if is_short { NoPlan.short_supplies } else { NoPlan.out_of_reach }
+  }
+
   first = next_step(recipe, job.order.first, recipe.kept)
   second = next_step(recipe, job.order.second, first.to)
   third = next_step(recipe, job.order.third, second.to)
   Plan { job, kept: recipe.kept, steps: [first, second, third] }
+}
+
+// Returns what the job's plan would bleed, or none if it has no plan.
+pub fn smallest_bleed(job: Job) -> Pressure? {
+  if job.fill_pressure > job.working_pressure { return none }
+  job.pressure - (try find_recipe(job)).kept
 }
 
 fn next_step(recipe: Recipe, gas: Gas, from: Pressure) -> Step {

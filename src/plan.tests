@@ -40,3 +40,25 @@ test "an overfilled cylinder is bled down" {
 test "a mix that's out of reach has no plan" {
   expect make_plan(top_up(0, "21/0", "10/0", 200)) fails :out_of_reach
 }
+
+test "a step may end at its gas's supply, but not above it" {
+  job = top_up(130, "21/35", "18/45", 232)
+  expect make_plan(Job { ..job, panel: Panel { helium: :up_to(188.9) } }).steps[0].to == 188.9
+  expect make_plan(Job { ..job, panel: Panel { helium: :up_to(188.8) } }).steps[0].to == 188.8
+
+  plan = make_plan(Job { ..job, panel: Panel { helium: :up_to(160) } })
+  expect plan.steps[0] == Step { gas: :helium, from: 87.3, to: 160 }
+}
+
+test "a gas that isn't added needs no supply" {
+  panel = Panel { helium: :up_to(0), oxygen: :up_to(0), bank: :up_to(200) }
+  job = Job { ..top_up(100, "21/0", "21/0", 200), order: each(Order.all), panel }
+  expect make_plan(job).bleed() == 0
+}
+
+test "the supplies are only blamed if fuller ones would do" {
+  job = Job { ..top_up(0, "21/0", "21/0", 200), panel: Panel { bank: :up_to(100) } }
+  expect make_plan(job) fails :short_supplies
+  expect make_plan(Job { ..job, working_pressure: 199 }) fails :above_working_pressure
+  expect make_plan(Job { ..top_up(0, "21/0", "10/0", 200), panel: job.panel }) fails :out_of_reach
+}

@@ -34,15 +34,39 @@ pub spec fn reaches(job: Job, kept: Int, helium: Int, oxygen: Int, topup: Int) -
     and -allowed <= all_helium - job.fill_pressure.units * job.target.helium.units <= allowed
 }
 
-pub spec fn Recipe.is_right_for(self, job: Job) -> Bool {
-  reaches(job, @kept.units, @helium.units, @oxygen.units, @topup.units)
+spec fn amount_of(gas: Gas, helium: Int, oxygen: Int, topup: Int) -> Int {
+  match gas {
+    :helium => helium
+    :oxygen => oxygen
+    :topup => topup
+  }
 }
 
-// Returns the recipe that keeps the most of the old gas, or none if the target is out of reach.
+// Whether each gas that's added ends within its supply, when they go in in the job's order.
+pub spec fn is_supplied(job: Job, kept: Int, helium: Int, oxygen: Int, topup: Int) -> Bool {
+  first = amount_of(job.order.first, helium, oxygen, topup)
+  second = amount_of(job.order.second, helium, oxygen, topup)
+  third = amount_of(job.order.third, helium, oxygen, topup)
+
+  (first == 0 or job.panel.delivers(job.order.first, kept + first))
+    and (second == 0 or job.panel.delivers(job.order.second, kept + first + second))
+    and (third == 0 or job.panel.delivers(job.order.third, kept + first + second + third))
+}
+
+pub spec fn can_blend(job: Job, kept: Int, helium: Int, oxygen: Int, topup: Int) -> Bool {
+  reaches(job, kept, helium, oxygen, topup) and is_supplied(job, kept, helium, oxygen, topup)
+}
+
+pub spec fn Recipe.is_right_for(self, job: Job) -> Bool {
+  can_blend(job, @kept.units, @helium.units, @oxygen.units, @topup.units)
+}
+
+// Returns the recipe that keeps the most of the old gas, or none if the job's supplies and order
+// can't reach the target.
 pub fn find_recipe(job: Job) -> Recipe? {
   claim if result is some(recipe) { recipe.is_right_for(job) }
   claim every kept: Int, helium: Int, oxygen: Int, topup: Int {
-    if reaches(job, kept, helium, oxygen, topup) {
+    if can_blend(job, kept, helium, oxygen, topup) {
       result is some(recipe) and kept <= recipe.kept.units
     }
   }
@@ -57,13 +81,14 @@ pub fn find_recipe(job: Job) -> Recipe? {
 }
 
 // Of the recipes that keep `kept` and are within the tolerance, returns the closest in helium, and
-// then in oxygen. Helium comes first so that none goes into nitrox just to trim the oxygen.
+// then in oxygen. Helium comes first so that none goes into nitrox just to trim the oxygen. A
+// tie goes to the least helium, and then to the least top-up gas.
 fn closest_recipe(job: Job, kept: Int) -> Recipe? {
   require 0 <= kept <= job.pressure.units, kept <= job.fill_pressure.units
 
   claim if result is some(recipe) { recipe.is_right_for(job) and recipe.kept.units == kept }
   claim every helium: Int, oxygen: Int, topup: Int {
-    if reaches(job, kept, helium, oxygen, topup) { result is not none }
+    if can_blend(job, kept, helium, oxygen, topup) { result is not none }
   }
 
   fill = job.fill_pressure.units
@@ -77,7 +102,8 @@ fn closest_recipe(job: Job, kept: Int) -> Recipe? {
 
   var best: Recipe? = none, best_miss = (0, 0)
   for helium in least_helium..most_helium + 1 {
-    oxygen = closest_oxygen(oxygen_needed, room - helium, topup_share)
+    (least, most) = supplied_oxygen(job, kept, helium) else continue
+    oxygen = closest_oxygen(oxygen_needed, room - helium, topup_share).clamp(least, most)
     topup = room - helium - oxygen
     oxygen_miss = oxygen * pure + topup * topup_share - oxygen_needed
     if oxygen_miss.abs() > slack { continue }
@@ -95,6 +121,53 @@ fn closest_recipe(job: Job, kept: Int) -> Recipe? {
   }
 
   best
+}
+
+// Returns the least and the most oxygen that the supplies allow beside this much helium, when the
+// top-up gas makes up the rest.
+fn supplied_oxygen(job: Job, kept: Int, helium: Int) -> (Int, Int)? {
+  require kept >= 0, helium >= 0, helium <= job.fill_pressure.units - kept
+
+  claim every oxygen in 0..=job.fill_pressure.units - kept - helium {
+    is_supplied(job, kept, helium, oxygen, job.fill_pressure.units - kept - helium - oxygen)
+      == (result is some((least, most)) and least <= oxygen <= most)
+  }
+
+  // Oxygen and the top-up gas share the room. Whichever goes in later ends at the same pressure
+  // however they share it, so each supply is a bound on the amount of the earlier one.
+  order = job.order
+  fill = job.fill_pressure.units
+  room = fill - kept - helium
+  (earlier, start) = if order.first is :helium {
+    (order.second, kept + helium)
+  } else {
+    (order.first, kept)
+  }
+
+  (later, end) = if order.third is :helium {
+    (order.second, fill - helium)
+  } else {
+    (order.third, fill)
+  }
+
+  least = if end <= highest_fill(job, later) { 0 } else { room }
+  var most = (highest_fill(job, earlier) - start).clamp(0, room)
+  if helium > 0 {
+    below_helium = highest_fill(job, :helium) - kept - helium  // How much may go in before it.
+    if below_helium < (if order.third is :helium { room } else { 0 }) { return none }
+    if order.second is :helium { most = min(most, below_helium) }
+  }
+
+  if least > most { return none }
+  if earlier is :oxygen { (least, most) } else { (room - most, room - least) }
+}
+
+// How high a step with this gas may take the gauge.
+fn highest_fill(job: Job, gas: Gas) -> Int {
+  match job.panel.supply_of(gas) {
+    :unlimited => job.fill_pressure.units
+    :up_to(pressure) => pressure.units
+  }
 }
 
 // Returns how much of `room` to fill with oxygen, and not the top-up gas, to come closest to

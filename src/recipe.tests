@@ -1,6 +1,8 @@
-import ./gas { Mix, Percent, TopupShare }
+import ./gas { Supply }
+import ./job { Order }
 import ./panel { Panel }
 import ./samples { top_up, with_nitrox }
+import ./slow_search { SmallJob, best_recipe }
 
 test "an empty cylinder gets the textbook amounts" {
   expect find_recipe(top_up(0, "21/0", "21/35", 200))
@@ -54,72 +56,26 @@ test "nitrox takes the place of air, and of some of the oxygen" {
   expect find_recipe(with_nitrox(top_up(60, "21/0", "21/0", 232), 32)) is none
 }
 
-// The slow model tries every recipe, so its pressures are a few bar.
-type Tenths = Int where 0 <= it <= 24
-type Tolerance = Percent where 0 <= it <= 10
-
-// Returns how far the oxygen and the helium are from the target, times the pressure.
-fn misses(job: Job, kept: Int, helium: Int, oxygen: Int, topup: Int) -> (Int, Int) {
-  parts = [
-    (kept, job.mix),
-    (helium, Mix { oxygen: 0, helium: 100 }),
-    (oxygen, Mix { oxygen: 100, helium: 0 }),
-    (topup, Mix { oxygen: job.panel.topup, helium: 0 }),
-  ]
-
-  (
-    parts.sum(((tenths, mix)) => tenths * (mix.oxygen.units - job.target.oxygen.units)),
-    parts.sum(((tenths, mix)) => tenths * (mix.helium.units - job.target.helium.units)),
-  )
+test "a tie goes to the least helium, and then to the least top-up gas" {
+  // Each target is halfway between two recipes.
+  expect find_recipe(Job { ..top_up(0, "21/0", "50/50", 0.1), tolerance: 50 })?.helium == 0
+  expect find_recipe(Job { ..top_up(0, "21/0", "60.5/0", 0.1), tolerance: 50 })?.topup == 0
 }
 
-// Ranks a recipe by what it bleeds and then by how far it misses, if it's within the tolerance.
-fn rank(job: Job, kept: Int, helium: Int, oxygen: Int, topup: Int) -> (Int, Int, Int)? {
-  (oxygen_miss, helium_miss) = misses(job, kept, helium, oxygen, topup)
-  allowed = job.tolerance.units * job.fill_pressure.units
-  if oxygen_miss.abs() > allowed or helium_miss.abs() > allowed { return none }
-  (job.pressure.units - kept, helium_miss.abs(), oxygen_miss.abs())
+test "no recipe bleeds less, or bleeds the same and comes closer" (small: SmallJob) {
+  job = small.job()
+  expect find_recipe(job) == best_recipe(job)
 }
 
-fn best_rank(job: Job) -> (Int, Int, Int)? {
-  var ranks = List<(Int, Int, Int)>()
-  fill = job.fill_pressure.units
-  for kept in 0..=job.pressure.units {
-    for helium in 0..=fill - kept {
-      for oxygen in 0..=fill - kept - helium {
-        topup = fill - kept - helium - oxygen
-        if rank(job, kept, helium, oxygen, topup) is some(found) { ranks.push(found) }
+test "each supply holds at every pressure, in every order" {
+  job = Job { ..top_up(0.4, "30/20", "40/25", 0.8), tolerance: 12.5, order: each(Order.all) }
+  supplies = List.filled_by(9, tenths => Supply.up_to(Bar.units(tenths)))
+  for helium in supplies {
+    for oxygen in supplies {
+      for bank in supplies {
+        limited = Job { ..job, panel: Panel { topup: 32, helium, oxygen, bank } }
+        expect find_recipe(limited) == best_recipe(limited)
       }
     }
-  }
-
-  ranks.min()
-}
-
-test "no recipe bleeds less, or bleeds the same and comes closer" (
-  pressure: Tenths,
-  mix: Mix,
-  target: Mix,
-  fill: Tenths,
-  tolerance: Tolerance,
-  topup: TopupShare,
-) {
-  fill_pressure = Bar.units(fill + 1)
-  job = Job {
-    pressure: Bar.units(pressure),
-    mix,
-    working_pressure: fill_pressure,
-    target,
-    fill_pressure,
-    tolerance,
-    panel: Panel { topup },
-  }
-
-  if find_recipe(job) is some(found) {
-    expect found.kept + found.helium + found.oxygen + found.topup == fill_pressure
-    expect rank(job, found.kept.units, found.helium.units, found.oxygen.units, found.topup.units)
-      == (best_rank(job) else panic("the model found no recipe"))
-  } else {
-    expect best_rank(job) is none
   }
 }

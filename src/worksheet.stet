@@ -24,6 +24,7 @@ pub fn describe_no_plan(job: Job, reason: NoPlan) -> List<Text> {
         + "however much is bled off.",
       "Change the target, or widen the tolerance.",
     ]
+    :short_supplies => ["No plan: the supplies can't make this fill in this order."]
   }
 }
 

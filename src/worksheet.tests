@@ -42,8 +42,10 @@ test "a cylinder that's already right has no steps" {
     == ["There's nothing to add.", "Result: 200.0 bar of 21.0/35.0. Analyse it before use."]
 }
 
-test "the mix that's shown is within the tolerance" (job: Job) {
-  plan = make_plan(Job { ..job, working_pressure: job.fill_pressure }) catch :out_of_reach {
+test "the mix that's shown is within the tolerance" (drawn: Job, is_limited: Bool) {
+  job = if is_limited { drawn } else { drawn.with_full_supplies() }
+  plan = make_plan(Job { ..job, working_pressure: job.fill_pressure }) catch reason {
+    expect reason is :out_of_reach or (is_limited and reason is :short_supplies)
     return
   }
 
