@@ -2,7 +2,7 @@
 import ./dialog { Dialog, choose_by_number, pick }
 import ./gas {
   BadEntry, Gas, Mix, Pressure, parse_fill_pressure, parse_mix, parse_pressure, parse_share,
-  parse_topup,
+  parse_supply, parse_topup,
 }
 import ./job { Job, Order, usual_oxygen_limit, usual_tolerance }
 import ./panel { Panel }
@@ -16,6 +16,9 @@ pub table Figure | question: Str {
   tolerance      | "Tolerance (percentage points)"
   limit          | "Equipment's oxygen limit (%)"
   topup          | "Top-up gas (oxygen %)"
+  helium         | "Helium supply (bar)"
+  oxygen         | "Oxygen supply (bar)"
+  bank           | "Top-up supply (bar)"
 }
 
 pub fn enter_job(edit dialog: Dialog, panel: Panel) -> Job {
@@ -62,6 +65,9 @@ pub fn Figure.value_in(self, job: Job) -> Text {
     :tolerance => "{job.tolerance}"
     :limit => "{job.oxygen_limit}"
     :topup => "{job.panel.topup}"
+    :helium => "{job.panel.helium}"
+    :oxygen => "{job.panel.oxygen}"
+    :bank => "{job.panel.bank}"
   }
 }
 
@@ -75,6 +81,9 @@ pub fn with_figure(job: Job, figure: Figure, text: Str) -> Job {
     :tolerance => Job { ..job, tolerance: parse_share(text) }
     :limit => Job { ..job, oxygen_limit: parse_share(text) }
     :topup => Job { ..job, panel: Panel { ..job.panel, topup: parse_topup(text) } }
+    :helium => Job { ..job, panel: Panel { ..job.panel, helium: parse_supply(text) } }
+    :oxygen => Job { ..job, panel: Panel { ..job.panel, oxygen: parse_supply(text) } }
+    :bank => Job { ..job, panel: Panel { ..job.panel, bank: parse_supply(text) } }
   }
 }
 

@@ -22,11 +22,27 @@ pub type Gas = helium | oxygen | topup
 // The highest pressure that one gas can fill a cylinder to.
 pub type Supply = unlimited | up_to(Pressure)
 
+pub Supply is Shown {
+  fn text(self) -> Text {
+    if self is :up_to(pressure) { "{pressure}" } else { "any" }
+  }
+}
+
+pub Supply is FromText {
+  misfit = "must be a pressure from 0 to 1000 bar, in whole tenths, or any"
+
+  fn read(text: Str) -> Supply? {
+    if text.equals_no_case_ascii("any") { return :unlimited }
+    :up_to(try Pressure.of(try Bar.read(text)))
+  }
+}
+
 pub table BadEntry | message: Str {
   pressure         | "Enter a pressure from 0 to 1000 bar, in whole tenths, such as 82.5."
   fill_pressure    | "Enter a pressure from 0.1 to 1000 bar, in whole tenths, such as 232."
   share            | "Enter a percentage from 0 to 100, in whole tenths."
   topup            | "Enter a percentage from 21 to 40, in whole tenths."
+  supply           | "Enter a pressure from 0 to 1000 bar, in whole tenths, or any."
   mix              | "Enter the oxygen and helium percentages, such as 18/45, or 32/0 for nitrox."
   mix_total        | "Oxygen and helium can't add up to more than 100%."
 }
@@ -50,6 +66,8 @@ pub fn parse_topup(text: Str) -> TopupShare {
   percent = Percent.read(text.trim()) else fail BadEntry.topup
   TopupShare.of(percent) else fail BadEntry.topup
 }
+
+pub fn parse_supply(text: Str) -> Supply { Supply.read(text.trim()) else fail BadEntry.supply }
 
 // A lone number isn't taken as nitrox, since the blender may have meant to give the helium next.
 pub fn parse_mix(text: Str) -> Mix {

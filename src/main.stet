@@ -2,7 +2,7 @@ import cli
 import io
 import screen_io { Interrupted }
 import system
-import ./gas { TopupShare }
+import ./gas { Supply, TopupShare }
 import ./panel { Panel, oxygen_in_air }
 import ./session
 
@@ -10,14 +10,29 @@ import ./session
 data Options {
   log: cli.File?,                     // add finished fills to this file, in place of fills.csv
   topup: TopupShare = oxygen_in_air,  // the oxygen in the top-up gas
+  helium: Supply = :unlimited,        // the pressure that the helium can fill to, or any
+  oxygen: Supply = :unlimited,        // the same for the oxygen
+  bank: Supply = :unlimited,          // the same for the top-up gas
 }
 
-Options is cli.Cli { log as "--log FILE", topup as "--topup PERCENT" }
+Options is cli.Cli {
+  log as "--log FILE",
+  topup as "--topup PERCENT",
+  helium as "--helium BAR",
+  oxygen as "--oxygen BAR",
+  bank as "--bank BAR"
+}
 
 fn main() -> u8 {
   options = cli.read<Options>("trimix") catch e { return cli.report(e) }
   log: Path = if options.log is some(file) { file.path() } else { "fills.csv" }
-  panel = Panel { topup: options.topup }
+  panel = Panel {
+    topup: options.topup,
+    helium: options.helium,
+    oxygen: options.oxygen,
+    bank: options.bank,
+  }
+
   is_log_sound = session.run(log, panel) catch e {
     return match e {
       Interrupted(_) => io.report(1, "trimix: stopped before the question was answered")

@@ -365,7 +365,10 @@ fn answers_for(job: Job) -> Text {
     + "{job.tolerance}\n{job.oxygen_limit}\n{Int(job.order) + 1}\n"
 }
 
-fn options_for(job: Job) -> Text { "--topup {job.panel.topup}" }
+fn options_for(job: Job) -> Text {
+  panel = job.panel
+  "--topup {panel.topup} --helium {panel.helium} --oxygen {panel.oxygen} --bank {panel.bank}"
+}
 
 // Enters the job, agrees to any bleed-down, follows the lines that are printed, and logs the fill.
 fn fill_and_log(job: Job) {
@@ -729,7 +732,14 @@ test "a wrong option is refused before any question" with scenarios {
 }
 
 test "a bad value for the panel is refused by its option's name" with scenarios {
-  (option, value) = each(("--topup", "41"), ("--topup", "20.9"), ("--topup", "32.05"))
+  (option, value) = each(
+    ("--topup", "41"),
+    ("--topup", "20.9"),
+    ("--topup", "32.05"),
+    ("--helium", "-1"),
+    ("--oxygen", "1000.1"),
+    ("--bank", "full"),
+  )
   with_tool(() => {
     finished = run_command("{option} {value}", top_up)
     expect (finished.exit_code, finished.stdout) == (2, "")
@@ -779,6 +789,60 @@ test "nitrox is named and logged as nitrox, in an older log too, and new keeps i
   })
 }
 
+test "the Supplies line follows the order whenever a supply isn't any" with scenarios {
+  (options, commands, line) = each(
+    ("--helium 160", "", "Supplies: helium 160.0 bar, oxygen any, bank any\n"),
+    ("--oxygen 1000", "new\n{top_up}", "Supplies: helium any, oxygen 1000.0 bar, bank any\n"),
+    ("--bank 232", "order\n2\n", "Supplies: helium any, oxygen any, bank 232.0 bar\n"),
+    (
+      "",
+      "helium 200\noxygen\n210\nbank 240\nbank\n\n",
+      "Supplies: helium 200.0 bar, oxygen 210.0 bar, bank 240.0 bar\n",
+    ),
+    ("--helium 160 --bank any", "helium any\n", ""),
+  )
+
+  with_tool(() => {
+    sheet = last_worksheet(output_for("{top_up}{commands}", options))
+    expect sheet.contains("with an oxygen limit of 40.0%\n{line}\n1. Add")
+  })
+}
+
+test "the panel's figures are refused, asked for and listed like the others" with scenarios {
+  nitrox = "0\n21/0\n232\n32/0\n\n\n23.5\n1\n"
+  bad_topup = "Enter a percentage from 21 to 40, in whole tenths."
+  bad_supply = "Enter a pressure from 0 to 1000 bar, in whole tenths, or any."
+  help = """
+      limit 23.5       Equipment's oxygen limit (%)
+      topup 32.0       Top-up gas (oxygen %)
+      helium any       Helium supply (bar)
+      oxygen 0.0       Oxygen supply (bar)
+      bank any         Top-up supply (bar)
+      order            Choose the fill order
+
+    """
+  plan: List<Text> = [
+    "1. Add 32.0% nitrox to 232.0 bar (+232.0), giving 32.0/0.0",
+    "   WARNING: oxygen is above the equipment's 23.5% limit in step 1.",
+    "Result: 232.0 bar of 32.0/0.0. Analyse it before use.",
+  ]
+
+  with_tool(() => {
+    reply = reply_to(
+      "topup 40.1\noxygen 1000.1\nbank full\ntopup\n20.9\n32\noxygen\n\noxygen 0\nhelp\noxygen any\n",
+      nitrox,
+    )
+
+    expect reply.starts_with(
+      "{bad_topup} Nothing was changed.\n\nCommand (or help):\n"
+        + "{bad_supply} Nothing was changed.\n\nCommand (or help):\n".repeat(2)
+        + "Top-up gas (oxygen %) [21.0]:\n{bad_topup}\nTop-up gas (oxygen %) [21.0]:\n\n"
+    )
+    expect reply.contains("Oxygen supply (bar) [any]:\n") and reply.contains(help)
+    expect plans_in(reply) == plan + plan + plan + plan
+  })
+}
+
 type Move =
   | pressure
   | ask_pressure
@@ -789,6 +853,9 @@ type Move =
   | tolerance
   | limit
   | topup
+  | helium
+  | oxygen
+  | bank
   | order
   | new
   | plan
@@ -801,7 +868,7 @@ type Gauge = Bar where 0 <= it <= 30
 type Turns = List<Turn> where it.size <= 16
 
 // Makes the change in the model, and returns what the blender types for it. Each figure has two
-// values, which between them give plans, bleed-downs and both refusals.
+// values, which between them give plans, bleed-downs and each refusal.
 fn Turn.apply_to(self, edit job: Job) -> Text {
   match @move {
     :pressure => job.pressure = if @is_high { 20.1 } else { 8 }
@@ -812,6 +879,9 @@ fn Turn.apply_to(self, edit job: Job) -> Text {
     :tolerance => job.tolerance = if @is_high { 1 } else { 0.5 }
     :limit => job.oxygen_limit = if @is_high { 100 } else { 21 }
     :topup => job.panel.topup = if @is_high { 32 } else { 21 }
+    :helium => job.panel.helium = if @is_high { :unlimited } else { :up_to(12) }
+    :oxygen => job.panel.oxygen = if @is_high { :up_to(18) } else { :up_to(0) }
+    :bank => job.panel.bank = if @is_high { :unlimited } else { :up_to(19) }
     :order => job.order = if @is_high { :topup_oxygen_helium } else { :oxygen_helium_topup }
     :new => job = Job { ..small_job, panel: job.panel }
     :ask_pressure | :plan | :typo | :log => {}
@@ -827,6 +897,9 @@ fn Turn.apply_to(self, edit job: Job) -> Text {
     :tolerance => "tolerance {job.tolerance}\n"
     :limit => "limit {job.oxygen_limit}\n"
     :topup => "topup {job.panel.topup}\n"
+    :helium => "helium {job.panel.helium}\n"
+    :oxygen => "oxygen\n{job.panel.oxygen}\n"
+    :bank => "bank {job.panel.bank}\n"
     :order => "order\n{Int(job.order) + 1}\n"
     :new => "new\n{answers_for(job)}"
     :plan => "plan\n"

@@ -1,17 +1,29 @@
 // Puts a job and its plan into the lines that the blender reads.
 import ./charge { Charge }
-import ./gas { Mix, Pressure }
+import ./gas { Mix, Pressure, Supply }
 import ./instructions { Instruction, instructions_for }
 import ./job { Job }
 import ./oxygen { is_bleed_too_rich }
+import ./panel { Panel }
 import ./plan { NoPlan, Plan }
 
 pub fn describe_job(job: Job) -> List<Text> {
-  [
+  var lines: List<Text> = [
     "Cylinder: {job.pressure} bar of {job.mix}, working pressure {job.working_pressure} bar",
     "Target:   {job.fill_pressure} bar of {job.target}, tolerance {job.tolerance}",
     "Order:    {job.order.name_on(job.panel)}, with an oxygen limit of {job.oxygen_limit}%",
   ]
+
+  if job.panel.has_limits() {
+    Panel { helium, oxygen, bank, .. } = job.panel
+    lines.push("Supplies: helium {in_bar(helium)}, oxygen {in_bar(oxygen)}, bank {in_bar(bank)}")
+  }
+
+  lines
+}
+
+fn in_bar(supply: Supply) -> Text {
+  if supply is :unlimited { "{supply}" } else { "{supply} bar" }
 }
 
 pub fn describe_no_plan(job: Job, reason: NoPlan) -> List<Text> {
