@@ -15,6 +15,9 @@ pub type Plan { pub readonly job: Job, pub readonly kept: Pressure, pub readonly
     and @steps[1].to == @steps[2].from
   claim every step in @steps { step.from <= step.to }
 
+  // It bleeds no more than it has to.
+  claim smallest_bleed(@job) == @job.pressure - @kept
+
   // The steps are in the chosen order, and end at the fill pressure.
   claim @steps[0].gas == @job.order.first
     and @steps[1].gas == @job.order.second

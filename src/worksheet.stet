@@ -1,4 +1,5 @@
 // Puts a job and its plan into the lines that the blender reads.
+import ./advice { best_order, better_order, saving_from_supplies }
 import ./charge { Charge }
 import ./gas { Mix, Pressure, Supply }
 import ./instructions { Instruction, instructions_for }
@@ -36,7 +37,14 @@ pub fn describe_no_plan(job: Job, reason: NoPlan) -> List<Text> {
         + "however much is bled off.",
       "Change the target, or widen the tolerance.",
     ]
-    :short_supplies => ["No plan: the supplies can't make this fill in this order."]
+    :short_supplies => [
+      "No plan: the supplies can't make this fill in this order.",
+      if best_order(job) is some(best) {
+        "The order {best.order.name_on(job.panel)} has a plan."
+      } else {
+        "No other order has a plan."
+      },
+    ]
   }
 }
 
@@ -48,6 +56,16 @@ pub fn describe_bleed(plan: Plan) -> List<Text> {
     "The target can't be reached from what's in the cylinder.",
     "The smallest bleed-down is {plan.bleed()} bar, from {plan.job.pressure} to {plan.kept} bar.",
   ]
+
+  saving = saving_from_supplies(plan)
+  if saving > 0 {
+    lines.push("Fuller supplies would save {saving} bar of that.")
+  }
+
+  if better_order(plan) is some(better) {
+    name = better.order.name_on(plan.job.panel)
+    lines.push("The order {name} would save {plan.bleed() - better.bleed} bar of that.")
+  }
 
   if is_bleed_too_rich(plan) { lines.push(warning(plan, "the gas to be bled")) }
   lines

@@ -1,7 +1,9 @@
-import ./blender { follow }
+import ./blender { follow, from_tenths, gas_names }
 import ./job { Order }
+import ./panel { Panel }
 import ./plan { make_plan }
 import ./samples { Blend, edge_jobs, top_up }
+import ./slow_search { SmallJob, best_recipe }
 
 test "each step gives the pressure to reach, and the mix that it leaves" {
   expect describe_steps(make_plan(top_up(80, "21/35", "18/45", 232))) == [
@@ -84,4 +86,61 @@ test "a blender who follows the lines gets the fill, at the edges in every order
 
 test "a blender who follows the lines gets the fill, for any blend" (blend: Blend) {
   follow_worksheet(blend.job())
+}
+
+// Returns the tenths of a bar that the slow search would bleed.
+fn model_bleed(job: Job) -> Int? { job.pressure.units - (try best_recipe(job)).kept.units }
+
+// Returns the lines about fuller supplies and other orders, by trying each of them.
+fn model_advice(job: Job) -> List<Text> {
+  full = model_bleed(Job { ..job, panel: Panel { topup: job.panel.topup } }) else return []
+  others = Order.all.map(order => Job { ..job, order }).filter_map(other => {
+    model_bleed(other).map(bleed => (bleed, Int(other.order), gas_names(other).join(", ")))
+  })
+
+  best = others.min()
+  bleed = model_bleed(job) else return [
+    "No plan: the supplies can't make this fill in this order.",
+    if best is some((_, _, name)) {
+      "The order {name} has a plan."
+    } else {
+      "No other order has a plan."
+    },
+  ]
+
+  var lines = List<Text>()
+  if full < bleed {
+    lines.push("Fuller supplies would save {from_tenths(bleed - full)} bar of that.")
+  }
+
+  if best is some((least, _, name)) and least < bleed {
+    lines.push("The order {name} would save {from_tenths(bleed - least)} bar of that.")
+  }
+
+  lines
+}
+
+fn advice_for(job: Job) -> List<Text> {
+  plan = make_plan(job) catch reason {
+    return if reason is :short_supplies { describe_no_plan(job, reason) } else { [] }
+  }
+
+  describe_bleed(plan)[2..].filter(line => not line.starts_with("WARNING"))
+}
+
+test "the advice is what trying every order and fuller supplies would give" (small: SmallJob) {
+  expect advice_for(small.job()) == model_advice(small.job())
+}
+
+test "the advice is right for short, middling and full supplies, in every order" {
+  job = Job { ..top_up(0.5, "30/20", "40/25", 0.8), tolerance: 12.5, order: each(Order.all) }
+  supplies: List<Supply> = [:up_to(0), :up_to(0.3), :up_to(0.5), :up_to(0.7), :unlimited]
+  for helium in supplies {
+    for oxygen in supplies {
+      for bank in supplies {
+        limited = Job { ..job, panel: Panel { topup: 32, helium, oxygen, bank } }
+        expect advice_for(limited) == model_advice(limited)
+      }
+    }
+  }
 }

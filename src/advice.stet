@@ -1,0 +1,60 @@
+// Finds what fuller supplies or another fill order would do for a job.
+import ./gas { Bar, Pressure }
+import ./job { Job, Order }
+import ./plan { Plan, smallest_bleed }
+
+pub data Suggestion { order: Order, bleed: Pressure }
+
+// Returns the order that bleeds the least, or none if no order has a plan.
+pub fn best_order(job: Job) -> Suggestion? {
+  // With the same figures, that order has a plan, which bleeds just what was promised.
+  claim if result is some(best) {
+    smallest_bleed(Job { ..job, order: best.order }) == best.bleed
+  }
+
+  // No order bleeds less, and none that's listed before it bleeds as little.
+  claim every order: Order {
+    if smallest_bleed(Job { ..job, order }) is some(bleed) {
+      result is some(best)
+        and (best.bleed < bleed or (best.bleed == bleed and Int(best.order) <= Int(order)))
+    }
+  }
+
+  var best: Suggestion? = none
+  for order in Order.all {
+    bleed = smallest_bleed(Job { ..job, order }) else continue
+    if best is some(found) and found.bleed <= bleed { continue }
+    best = Suggestion { order, bleed }
+  }
+
+  best
+}
+
+// Returns the best order, if it bleeds less than the plan does.
+pub fn better_order(plan: Plan) -> Suggestion? {
+  claim result
+    == if best_order(plan.job) is some(best) and best.bleed < plan.bleed() {
+      some(best)
+    } else {
+      none
+    }
+
+  // The order only matters to a supply, so this saves six searches.
+  if not plan.job.panel.has_limits() { return none }
+
+  best = try best_order(plan.job)
+  if best.bleed < plan.bleed() { best } else { none }
+}
+
+// Returns how much less would be bled with every supply at `any`.
+pub fn saving_from_supplies(plan: Plan) -> Bar {
+  claim never panics
+  claim smallest_bleed(plan.job.with_full_supplies()) is some(bleed)
+    and result == plan.bleed() - bleed
+
+  if not plan.job.panel.has_limits() { return 0 }
+
+  bleed =
+    smallest_bleed(plan.job.with_full_supplies()) else panic("full supplies can follow any plan")
+  plan.bleed() - bleed
+}
