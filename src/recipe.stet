@@ -97,8 +97,13 @@ fn closest_recipe(job: Job, kept: Int) -> Recipe? {
   slack = fill * job.tolerance.units
   helium_needed = fill * job.target.helium.units - kept * job.mix.helium.units
   oxygen_needed = fill * job.target.oxygen.units - kept * job.mix.oxygen.units
-  least_helium = max((helium_needed - slack).ceil_div(pure), 0)
-  most_helium = min((helium_needed + slack).floor_div(pure), room)
+
+  // The helium has to leave enough room for the oxygen that's needed, but not so much that the
+  // top-up gas alone would bring too much. Trying only those amounts keeps a long search quick.
+  least_left = max((oxygen_needed - slack).ceil_div(pure), 0)
+  most_left = min((oxygen_needed + slack).floor_div(topup_share), room)
+  least_helium = max((helium_needed - slack).ceil_div(pure), room - most_left)
+  most_helium = min((helium_needed + slack).floor_div(pure), room - least_left)
 
   var best: Recipe? = none, best_miss = (0, 0)
   for helium in least_helium..most_helium + 1 {

@@ -15,6 +15,11 @@ expect_text fills.csv ',Twin 12,232.0,150.0,10.0/70.0,32.4,'
 printf '%s\n' 1000 100/0 1000 0/9 '' 15 '' '' | "$PROGRAM" > out
 expect_text out "No plan: helium, oxygen and air can't make 0.0/9.0"
 
+# The longest search with supplies: each falls just short, so every order is tried in full.
+printf '%s\n' 999.9 100/0 1000 0/50 '' 100 '' '' \
+  | "$PROGRAM" --helium 999.9 --oxygen 999.9 --bank 999.9 > out
+expect_text out 'No other order has a plan.'
+
 # A log that isn't a file.
 printf '%s\n' 0 21/0 200 21/0 '' '' '' '' log A '' > answers
 "$PROGRAM" --log /dev/null < answers > out
