@@ -2,6 +2,7 @@
 import ./gas { Bar, Pressure }
 import ./job { Job, Order }
 import ./plan { Plan, smallest_bleed }
+import ./recipe { can_blend, find_recipe }
 
 pub data Suggestion { order: Order, bleed: Pressure }
 
@@ -39,6 +40,8 @@ pub fn better_order(plan: Plan) -> Suggestion? {
       none
     }
 
+  proof full_supplies_bleed_least(plan.job, best_order(plan.job)?.order else plan.job.order)
+
   // The order only matters to a supply, so this saves six searches.
   if not plan.job.panel.has_limits() { return none }
 
@@ -54,7 +57,23 @@ pub fn saving_from_supplies(plan: Plan) -> Bar {
 
   if not plan.job.panel.has_limits() { return 0 }
 
+  proof full_supplies_bleed_least(plan.job, plan.job.order)
   bleed =
     smallest_bleed(plan.job.with_full_supplies()) else panic("full supplies can follow any plan")
   plan.bleed() - bleed
+}
+
+// Full supplies can follow the recipe of any order, so they never bleed more than it does.
+proof fn full_supplies_bleed_least(job: Job, order: Order) {
+  spec full = job.with_full_supplies()
+
+  claim if smallest_bleed(Job { ..job, order }) is some(bleed) {
+    smallest_bleed(full) is some(least) and least <= bleed
+  }
+
+  if find_recipe(Job { ..job, order }) is some(found) {
+    prove can_blend(
+      full, found.kept.units, found.helium.units, found.oxygen.units, found.topup.units,
+    )
+  }
 }

@@ -105,10 +105,18 @@ fn closest_recipe(job: Job, kept: Int) -> Recipe? {
   least_helium = max((helium_needed - slack).ceil_div(pure), room - most_left)
   most_helium = min((helium_needed + slack).floor_div(pure), room - least_left)
 
+  prove every helium: Int, oxygen: Int, topup: Int {
+    if reaches(job, kept, helium, oxygen, topup) { least_helium <= helium <= most_helium }
+  }
+
   var best: Recipe? = none, best_miss = (0, 0)
   for helium in least_helium..most_helium + 1 {
+    invariant every tried: Int, oxygen: Int, topup: Int {
+      if tried < helium and can_blend(job, kept, tried, oxygen, topup) { best is not none }
+    }
+
     (least, most) = supplied_oxygen(job, kept, helium) else continue
-    oxygen = closest_oxygen(oxygen_needed, room - helium, topup_share).clamp(least, most)
+    oxygen = closest_oxygen(oxygen_needed, room - helium, topup_share, least, most)
     topup = room - helium - oxygen
     oxygen_miss = oxygen * pure + topup * topup_share - oxygen_needed
     if oxygen_miss.abs() > slack { continue }
@@ -176,10 +184,16 @@ fn highest_fill(job: Job, gas: Gas) -> Int {
 }
 
 // Returns how much of `room` to fill with oxygen, and not the top-up gas, to come closest to
-// `needed`.
-fn closest_oxygen(needed: Int, room: Int, topup_share: Int) -> Int {
-  require room >= 0, 0 <= topup_share < pure
+// `needed`. It's from `least` to `most`.
+fn closest_oxygen(needed: Int, room: Int, topup_share: Int, least: Int, most: Int) -> Int {
+  require 0 <= least <= most <= room, 0 <= topup_share < pure
+
+  claim least <= result <= most
+  claim every other in least..=most {
+    (result * pure + (room - result) * topup_share - needed).abs()
+      <= (other * pure + (room - other) * topup_share - needed).abs()
+  }
 
   gain = pure - topup_share
-  (needed - room * topup_share + gain / 2).floor_div(gain).clamp(0, room)
+  (needed - room * topup_share + gain / 2).floor_div(gain).clamp(least, most)
 }

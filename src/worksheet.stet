@@ -57,6 +57,17 @@ pub fn describe_bleed(plan: Plan) -> List<Text> {
     "The smallest bleed-down is {plan.bleed()} bar, from {plan.job.pressure} to {plan.kept} bar.",
   ]
 
+  lines.append(describe_savings(plan))
+  if is_bleed_too_rich(plan) { lines.push(warning(plan, "the gas to be bled")) }
+  lines
+}
+
+fn describe_savings(plan: Plan) -> List<Text> {
+  claim every line in result {
+    line.starts_with("Fuller supplies") or line.starts_with("The order")
+  }
+
+  var lines = List<Text>()
   saving = saving_from_supplies(plan)
   if saving > 0 {
     lines.push("Fuller supplies would save {saving} bar of that.")
@@ -67,7 +78,6 @@ pub fn describe_bleed(plan: Plan) -> List<Text> {
     lines.push("The order {name} would save {plan.bleed() - better.bleed} bar of that.")
   }
 
-  if is_bleed_too_rich(plan) { lines.push(warning(plan, "the gas to be bled")) }
   lines
 }
 
