@@ -1,5 +1,5 @@
 // Jobs for the tests of several modules.
-import ./gas { Bar, FillPressure, Mix, Percent, Pressure, Share, TopupShare, parse_mix }
+import ./gas { Bar, FillPressure, Mix, Percent, Pressure, Share, Supply, TopupShare, parse_mix }
 import ./job { Job, Order }
 import ./panel { Panel }
 
@@ -82,4 +82,27 @@ pub fn Blend.job(self) -> Job {
     order: @order,
     panel: Panel { topup: @topup_share },
   }
+}
+
+// Each supply only just delivers the gas that was blended, and a gas that wasn't has none.
+pub fn Blend.job_with_least_supplies(self) -> Job {
+  var job = @job(), gauge = @kept
+  topup = job.fill_pressure.units - @kept - @helium - @oxygen
+  for gas in [@order.first, @order.second, @order.third] {
+    added = match gas {
+      :helium => @helium
+      :oxygen => @oxygen
+      :topup => topup
+    }
+
+    gauge += added
+    supply = Supply.up_to(Bar.units(if added > 0 { gauge } else { 0 }))
+    match gas {
+      :helium => job.panel.helium = supply
+      :oxygen => job.panel.oxygen = supply
+      :topup => job.panel.bank = supply
+    }
+  }
+
+  job
 }

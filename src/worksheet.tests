@@ -88,6 +88,12 @@ test "a blender who follows the lines gets the fill, for any blend" (blend: Blen
   follow_worksheet(blend.job())
 }
 
+test "a blender whose supplies are only just enough can follow the lines" (blend: Blend) {
+  job = blend.job_with_least_supplies()
+  follow_worksheet(job)
+  expect make_plan(job).bleed().units <= blend.bled
+}
+
 // Returns the tenths of a bar that the slow search would bleed.
 fn model_bleed(job: Job) -> Int? { job.pressure.units - (try best_recipe(job)).kept.units }
 
