@@ -1,10 +1,10 @@
 # Trimix Top-Up Console
 
-Plans the helium, oxygen and air that top up a partly full diving cylinder, and prints the pressure
-to reach at each step. If the target can't be reached from what's in the cylinder, it offers the
-smallest bleed-down that makes it reachable. It warns of a cylinder that's above its working
-pressure, and of each step in which the cylinder's mix has too much oxygen for your equipment. It
-also keeps a log of finished fills.
+Plans the helium, oxygen and air or nitrox that top up a partly full diving cylinder, and prints the
+pressure to reach at each step. If your supplies can't reach the target from what's in the cylinder,
+it offers the smallest bleed-down that makes it reachable. It warns of a cylinder that's above its
+working pressure, and of each step in which the cylinder's mix has too much oxygen for your
+equipment. It also keeps a log of finished fills.
 
 It treats the gases as ideal and at one temperature. **Analyse every fill before it's used.**
 
@@ -34,10 +34,11 @@ After a plan, it takes commands:
 | Command | What it does |
 |-|-|
 | `pressure`, `mix`, `working`, `target`, `fill`, `tolerance`, `limit` | Changes that figure and replans, as in `fill 200`. With no value, it asks for one |
+| `topup`, `helium`, `oxygen`, `bank` | The same, for the gases on your panel |
 | `order` | Changes the fill order and replans |
 | `plan` | Plans again with the same figures |
 | `log` | Asks for the cylinder's name and the analysed mix, and adds a row to `fills.csv`, or to the file given by `--log FILE` |
-| `new` | Starts on another cylinder |
+| `new` | Starts on another cylinder, with the same panel |
 | `help`, `quit` | Lists the commands with the current figures, or leaves |
 
 After a yes to a bleed-down, the console can't know whether you've bled yet. So the next replan
@@ -45,14 +46,35 @@ first asks for the cylinder's pressure, with no default, even if the fill has be
 gauge and enter what it shows. `pressure 117.6` gives that reading too, and `new` forgets the yes.
 
 You can add columns to the log or move them, as long as its first row keeps all of the console's own
-column names and it's saved with commas.
+column names and it's saved with commas. The top-up gas goes under `air_bar` or `nitrox_bar`. A log
+that lacks only `nitrox_bar` gets it at the end of its first row, and its other rows stay as they
+are.
 
 It exits with 1 if it was stopped in the middle of a question or any write to the log failed, and
 with 2 for a wrong option.
 
+## Your panel
+`topup` is the oxygen in your top-up gas, from 21 to 40%. It starts at 21, which is air. `helium`,
+`oxygen` and `bank` are the supplies of the three gases, from 0 to 1000 bar or `any`, and start at
+`any`. A step may end at its gas's supply but not above it, so 0 means that you have none. Entering
+a cylinder doesn't ask for these, and options set them at the start:
+
+    tmp/trimix --helium 180 --oxygen 140
+
+For 80 bar of 21/35 that's to become 232 bar of 18/45, with helium first, that gives:
+
+    The smallest bleed-down is 45.0 bar, from 80.0 to 35.0 bar.
+    Fuller supplies would save 45.0 bar of that.
+    The order oxygen, helium, air would save 45.0 bar of that.
+
+To take that advice, answer no and type `order`. If your supplies can't make the fill in your order
+at all, the console names the order that would bleed the least, or says that none has a plan.
+
 ## Limits
 - **The console doesn't know of gas that you've added.** To replan once you've added any, analyse
   the cylinder and change both `pressure` and `mix`.
+- **A supply falls as it's used, and the console doesn't lower the figure.** Enter what it can
+  really deliver.
 - **The gases are ideal,** and at one temperature. It counts 0 bar as empty, and takes air as 21%
   oxygen. At 200 bar and more, a real mix can differ from the plan by more than the tolerance.
 - **The highest pressure is 1,000 bar.**
@@ -75,10 +97,21 @@ For ideal gases, and any figures that the console accepts.
 
 **The plan**
 - No addition is negative, and no step ends above the working pressure.
+- No step that adds a gas ends above that gas's supply.
 - The steps are in your order and end at your fill pressure, with oxygen and helium both within the
   tolerance.
 - If any bleed-down and additions in tenths of a bar reach the target within the working pressure,
-  there's a plan, and none of them bleeds less than it does. Planning never crashes.
+  with your panel and in your order, there's a plan, and none of them bleeds less than it does.
+  Planning never crashes.
+
+**The advice**
+- The supplies are the reason for no plan exactly when there'd be one with every supply at `any`.
+- The saving from fuller supplies is just what the plan with every supply at `any` would save.
+- With the same figures, a suggested order has a plan, which bleeds just what was promised. No order
+  bleeds less, and none that's listed before it bleeds as little. One is found whenever any order
+  would save something, or would have a plan where yours has none.
+
+These proofs stop at the orders and the amounts. Putting them into lines is only tested.
 
 **The lines that you follow**
 - Planning starts with a warning, plan or no plan, exactly when the cylinder is above its working
@@ -91,7 +124,8 @@ For ideal gases, and any figures that the console accepts.
   yes gets you the steps, and a no doesn't.
 
 For a step, these proofs stop at the pressure to reach. The rest of its line is only tested, and so
-is reading your answer as a yes or a no. They don't rule out a crash while the lines are written.
+are the gases' names and reading your answer as a yes or a no. They don't rule out a crash while the
+lines are written.
 
 **A replan**
 - After a yes to a bleed-down, no other plan is made until you've given the pressure again, and that
@@ -105,9 +139,10 @@ more often, and the reminder's words and figures, are only tested.
 - It only gets the plan that was last shown, and that plan is for the current figures.
 - `log` writes its row at most once, and only says that the fill is logged if that write succeeded.
   It then drops the plan. A write that failed is still remembered when you leave the console.
-- The amounts of gas for the row are the plan's. Its warnings name oxygen exactly when the bleed-down
-  or a step is too rich, and the analysis exactly when that's outside the tolerance. You're warned
-  of such an analysis before it's logged.
+- The amounts of gas for the row are the plan's. The top-up gas counts as air at 21%, and otherwise
+  as nitrox.
+- The row's warnings name oxygen exactly when the bleed-down or a step is too rich, and the analysis
+  exactly when that's outside the tolerance. You're warned of such an analysis before it's logged.
 
 These proofs stop before the row is laid out as CSV and saved.
 
@@ -117,16 +152,17 @@ range, and unless a mix adds up to 100% or less.
 
 ## What's only tested
 - Reading what you type, on a terminal and from a pipe, and the exit codes. That includes which fill
-  order you chose.
+  order you chose, the options, and that `new` keeps your panel.
 - The rest of what's printed: the job's figures, the size of each step, the mix after it, the result
   and the reasons for no plan. A model blender follows the printed lines a tenth of a bar at a time,
   for generated jobs and for edge cases in all six orders, and each line has to match what happened.
 - Which value goes in which column of the log, against that same blender.
 - When you're asked for the pressure again, and that a fill can't be logged again until a plan has
   been shown again, on generated lists of commands.
-- The choice of the closest plan among those that bleed the least, against a search of every plan at
-  small pressures.
+- The choice among the plans that bleed the least, and the lines of advice, against a search of
+  every plan at small pressures.
 - That a log which has been edited or cut short keeps what it had, and gets the fill as its next
-  row, with each value under its own column's name.
+  row, with each value under its own column's name. An older log gets `nitrox_bar`, and keeps every
+  other byte.
 - The log after a full or failing disk, a kill or a power cut, and with two consoles. A fill that's
   said to be logged is there once. One that isn't may have left its whole row, but never a part.

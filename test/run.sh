@@ -11,7 +11,7 @@ printf '%s\n' 150 10/70 232 21/35 '' '' '' 1 y log 'Twin 12' 21.1/35.3 | "$PROGR
 expect_text out 'The smallest bleed-down is 32.4 bar, from 150.0 to 117.6 bar.'
 expect_text fills.csv ',Twin 12,232.0,150.0,10.0/70.0,32.4,'
 
-# The longest search: the highest pressure, a wide tolerance, and nothing that works.
+# A long search: the highest pressure, a wide tolerance, and nothing that works.
 printf '%s\n' 1000 100/0 1000 0/9 '' 15 '' '' | "$PROGRAM" > out
 expect_text out "No plan: helium, oxygen and air can't make 0.0/9.0"
 
