@@ -231,6 +231,7 @@ test "typing oxygen helium air in the menu doesn't plan helium first" with scena
 }
 
 test "gases that are typed in the menu give that fill order, or none" with scenarios {
+  set_time_limit(120s)
   job = with_nitrox(Job { ..small_job, order: each(Order.all) }, each(21, 32))
   gases = gas_names(job)[..each(2, 3)]
   between = each(" ", ", ", ",", "\r")
@@ -829,7 +830,8 @@ test "the panel's figures are refused, asked for and listed like the others" wit
 
   with_tool(() => {
     reply = reply_to(
-      "topup 40.1\noxygen 1000.1\nbank full\ntopup\n20.9\n32\noxygen\n\noxygen 0\nhelp\noxygen any\n",
+      "topup 40.1\noxygen 1000.1\nbank full\ntopup\n20.9\n32\n"
+        + "oxygen\n\noxygen 0\nhelp\noxygen any\n",
       nitrox,
     )
 

@@ -1,5 +1,4 @@
 // A model of the search that tries every recipe, so its pressures are a few bar.
-import arrays
 import ./gas { Bar, Mix, Percent, Supply, TopupShare }
 import ./job { Job, Order }
 import ./panel { Panel }
@@ -16,14 +15,12 @@ pub data SmallJob {
   tolerance: Tolerance,
   order: Order,
   topup: TopupShare,
-  supplies: [Tenths?; 3],
+  helium: Tenths?,
+  oxygen: Tenths?,
+  bank: Tenths?,
 }
 
 pub fn SmallJob.job(self) -> Job {
-  [helium, oxygen, bank] = arrays.map(@supplies, supply => {
-    if supply is some(tenths) { Supply.up_to(Bar.units(tenths)) } else { Supply.unlimited }
-  })
-
   fill_pressure = Bar.units(@fill + 1)
   Job {
     pressure: Bar.units(@pressure),
@@ -33,8 +30,17 @@ pub fn SmallJob.job(self) -> Job {
     fill_pressure,
     tolerance: @tolerance,
     order: @order,
-    panel: Panel { topup: @topup, helium, oxygen, bank },
+    panel: Panel {
+      topup: @topup,
+      helium: supply_of(@helium),
+      oxygen: supply_of(@oxygen),
+      bank: supply_of(@bank),
+    },
   }
+}
+
+fn supply_of(limit: Tenths?) -> Supply {
+  if limit is some(tenths) { :up_to(Bar.units(tenths)) } else { :unlimited }
 }
 
 // Returns how far the oxygen and the helium are from the target, times the pressure.
