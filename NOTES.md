@@ -7,8 +7,8 @@ None.
 1. I'm never asked to add less than nothing, and every pressure is a whole tenth of a bar.
 2. No step takes my cylinder above its working pressure.
 3. If I follow the plan, I end at my fill pressure, with oxygen and helium both within the tolerance.
-4. With my panel and order, I never bleed off more than I have to, and I'm only told that there's no
-   plan if there's none.
+4. With my panel and order, I never bleed off more than I have to, and I'm only told that there's
+   no plan if there's none.
 5. I'm warned of every step in which the oxygen is above my equipment's limit, counting the top-up
    gas's real oxygen.
 6. The log gets the plan that I was last shown, once, and I'm told if it couldn't be saved.
@@ -22,8 +22,8 @@ None.
 ## Other rules
 - Of the plans that bleed the least, the closest in helium is chosen, then the closest in oxygen,
   then the one with the least helium, and then the one with the least top-up gas.
-- The top-up gas is "air" at 21%. Otherwise it's named as in "32.0% nitrox", in the menus and the log
-  too.
+- The top-up gas is "air" at 21%. Otherwise it's named as in "32.0% nitrox", in the menus and the
+  log too.
 - The `Supplies:` line is shown when any supply isn't `any`. That word can be typed in capitals.
 - The savings come straight after the smallest bleed-down, before its oxygen warning. One that saves
   nothing isn't shown. Of the orders that bleed the least, the first in the numbered list is named.

@@ -32,4 +32,9 @@ pub data Job {
 }
 
 // The same job, with every supply at `any`.
-pub fn Job.with_full_supplies(self) -> Job { Job { ..self, panel: @panel.without_limits() } }
+pub fn Job.with_full_supplies(self) -> Job {
+  claim every gas: Gas, gauge: Int { result.panel.delivers(gas, gauge) }
+  claim result.panel.topup == @panel.topup and Job { ..result, panel: @panel } == self
+
+  Job { ..self, panel: @panel.without_limits() }
+}
