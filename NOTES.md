@@ -1,7 +1,9 @@
 # Notes
 
 ## Open questions
-None.
+- Should a small step be skipped even if the fill then misses the tolerance, or a step ends above
+  its supply? The ticket for `skip` makes no exception, but rules 3 and 9 forbid both. For now such
+  a step stays in the plan, with no line to say why.
 
 ## Rules that must always hold
 1. I'm never asked to add less than nothing, and every pressure is a whole tenth of a bar.
@@ -18,10 +20,18 @@ None.
 9. No step that adds a gas ends above that gas's supply.
 10. With the same figures, a suggested order gives the plan or the saving that was promised.
 11. Nitrox is never logged as air.
+12. The mixes, the oxygen warnings and the log are those of the steps that I'm given.
+13. A gas is only skipped if it's below my `skip` figure, and I'm told each time. The top-up gas and
+    a bleed-down are never skipped.
+14. With `skip` at 0, I get the plan that the search chose, unchanged.
 
 ## Other rules
 - Of the plans that bleed the least, the closest in helium is chosen, then the closest in oxygen,
-  then the one with the least helium, and then the one with the least top-up gas.
+  then the one with the least helium, and then the one with the least top-up gas. Its small steps
+  are skipped after that, so `skip` never changes the bleed-down or the advice.
+- A small step stays if skipping it would break rule 3 or 9. If both gases are small, both are
+  skipped if they can be. If either can go but not both, the oxygen does, to keep the helium closest.
+- A skipped gas becomes top-up gas even in a plan that had none, so that may not save a step.
 - The top-up gas is "air" at 21%. Otherwise it's named as in "32.0% nitrox", in the menus and the
   log too.
 - The `Supplies:` line is shown when any supply isn't `any`. That word can be typed in capitals.
@@ -39,7 +49,7 @@ None.
   analysis, but not the one about the working pressure.
 - A bleed-down needs a yes or a no. After a no, there's no plan to log.
 - A bad answer is asked for again, even from a pipe. A bad value in a command changes nothing.
-- `new` keeps the panel's four figures and nothing else, since the next cylinder's oxygen limit may
+- `new` keeps the panel's five figures and nothing else, since the next cylinder's oxygen limit may
   be lower.
 - A fill can be logged without an analysis. An analysis outside the tolerance has a warning, and is
   logged with it. The log's times are in UTC.
