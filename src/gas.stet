@@ -6,6 +6,7 @@ pub type Percent = Decimal(1)
 
 pub type Pressure = Bar where 0 <= it <= 1000
 pub type FillPressure = Bar where 0 < it <= 1000  // An empty cylinder has no mix to aim for.
+pub type SkipPressure = Bar where 0 <= it <= 10
 pub type Share = Percent where 0 <= it <= 100
 pub type TopupShare = Percent where 21 <= it <= 40
 

@@ -34,7 +34,8 @@ pub data Job {
 // The same job, with every supply at `any`.
 pub fn Job.with_full_supplies(self) -> Job {
   claim every gas: Gas, gauge: Int { result.panel.delivers(gas, gauge) }
-  claim result.panel.topup == @panel.topup and Job { ..result, panel: @panel } == self
+  claim result.panel.topup == @panel.topup and result.panel.skip == @panel.skip
+  claim Job { ..result, panel: @panel } == self
 
   Job { ..self, panel: @panel.without_limits() }
 }

@@ -1,5 +1,5 @@
 // The gases on the blender's panel, which stay the same from one cylinder to the next.
-import ./gas { Gas, Mix, Supply, TopupShare }
+import ./gas { Gas, Mix, SkipPressure, Supply, TopupShare }
 
 pub const oxygen_in_air: TopupShare = 21
 
@@ -8,6 +8,7 @@ pub data Panel {
   helium: Supply = :unlimited,
   oxygen: Supply = :unlimited,
   bank: Supply = :unlimited,
+  skip: SkipPressure = 0,  // Less helium or oxygen than this isn't worth a step.
 }
 
 // Whether a step may add this gas until the gauge shows `gauge` tenths of a bar.
@@ -29,7 +30,7 @@ pub fn Panel.supply_of(self, gas: Gas) -> Supply {
   }
 }
 
-pub fn Panel.without_limits(self) -> Panel { Panel { topup: @topup } }
+pub fn Panel.without_limits(self) -> Panel { Panel { topup: @topup, skip: @skip } }
 
 pub fn Panel.has_limits(self) -> Bool { self != @without_limits() }
 

@@ -18,6 +18,11 @@ pub fn Recipe.amount(self, gas: Gas) -> Pressure {
   }
 }
 
+// The same fill with this much helium and oxygen, and the top-up gas making up the rest.
+pub fn Recipe.topped_up_from(self, helium: Pressure, oxygen: Pressure) -> Recipe {
+  Recipe { ..self, helium, oxygen, topup: @topup + (@helium - helium) + (@oxygen - oxygen) }
+}
+
 // Whether keeping and adding these pressures, in tenths of a bar, gives the fill that's wanted.
 pub spec fn reaches(job: Job, kept: Int, helium: Int, oxygen: Int, topup: Int) -> Bool {
   total = kept + helium + oxygen + topup
@@ -59,6 +64,22 @@ pub spec fn can_blend(job: Job, kept: Int, helium: Int, oxygen: Int, topup: Int)
 
 pub spec fn Recipe.is_right_for(self, job: Job) -> Bool {
   can_blend(job, @kept.units, @helium.units, @oxygen.units, @topup.units)
+}
+
+// Whether a recipe that adds up to the fill pressure is within the tolerance and the supplies.
+pub fn Recipe.works_for(self, job: Job) -> Bool {
+  require @kept <= job.pressure, @kept + @helium + @oxygen + @topup == job.fill_pressure
+
+  fill = job.fill_pressure.units
+  slack = fill * job.tolerance.units
+  all_helium = @kept.units * job.mix.helium.units + @helium.units * pure
+  all_oxygen =
+    @kept.units * job.mix.oxygen.units + @oxygen.units * pure + @topup.units * job.panel.topup.units
+
+  (all_helium - fill * job.target.helium.units).abs() <= slack
+    and (all_oxygen - fill * job.target.oxygen.units).abs() <= slack
+    and supplied_oxygen(job, @kept.units, @helium.units) is some((least, most))
+    and least <= @oxygen.units <= most
 }
 
 // Returns the recipe that keeps the most of the old gas, or none if the job's supplies and order

@@ -1,5 +1,7 @@
 // Jobs for the tests of several modules.
-import ./gas { Bar, FillPressure, Mix, Percent, Pressure, Share, Supply, TopupShare, parse_mix }
+import ./gas {
+  Bar, FillPressure, Mix, Percent, Pressure, Share, SkipPressure, Supply, TopupShare, parse_mix,
+}
 import ./job { Job, Order }
 import ./panel { Panel }
 
@@ -16,6 +18,10 @@ pub fn top_up(pressure: Pressure, mix: Str, target: Str, fill_pressure: FillPres
 
 pub fn with_nitrox(job: Job, topup: TopupShare) -> Job {
   Job { ..job, panel: Panel { ..job.panel, topup } }
+}
+
+pub fn with_skip(job: Job, skip: SkipPressure) -> Job {
+  Job { ..job, panel: Panel { ..job.panel, skip } }
 }
 
 // Jobs that have a plan, and are at the edges of what's printed and logged.

@@ -105,3 +105,28 @@ pub fn best_recipe(job: Job) -> Recipe? {
 
   ranked.min_by(((found, _)) => found)?.1
 }
+
+// Tries leaving out each set of gases. Of the recipes that still work, the best has the fewest
+// steps of helium and oxygen, and then the least oxygen.
+pub fn after_skipping(job: Job, planned: Recipe) -> Recipe {
+  var recipes: List<Recipe> = [planned]
+  if planned.helium < job.panel.skip {
+    recipes.append(recipes.map(each => Recipe {
+      ..each,
+      helium: 0,
+      topup: each.topup + each.helium,
+    }))
+  }
+
+  if planned.oxygen < job.panel.skip {
+    recipes.append(recipes.map(each => Recipe {
+      ..each,
+      oxygen: 0,
+      topup: each.topup + each.oxygen,
+    }))
+  }
+
+  working = recipes.filter(each => rank(job, each) is not none)
+  working.min_by(each => ([each.helium, each.oxygen].count(bar => bar > 0), each.oxygen.units))
+    else panic("the planned recipe works")
+}
