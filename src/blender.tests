@@ -9,6 +9,7 @@ pub data Cylinder {
   helium: Int,
   bled: Int = 0,
   added: List<(Text, Int)> = [],
+  skipped: List<(Text, Int)> = [],
   was_too_rich: Bool = false,
 }
 
@@ -66,6 +67,12 @@ fn Cylinder.add_to(edit self, job: Job, gas: Str, pressure: Int) -> Bool {
   was_too_rich
 }
 
+fn Cylinder.skip(edit self, job: Job, gas: Str, tenths: Int) {
+  expect gas is "helium" | "oxygen" and 0 < tenths < job.panel.skip.units
+  expect not @added.any(((name, _)) => name == gas)
+  @skipped.push((gas, tenths))
+}
+
 // Follows the numbered lines, and returns the cylinder that they leave. The test fails unless the
 // fill is the one that was wanted, and the lines say just what happened in it.
 pub fn follow(job: Job, lines: [Text]) -> Cylinder {
@@ -102,6 +109,13 @@ pub fn follow(job: Job, lines: [Text]) -> Cylinder {
   }
 
   if happened.is_empty() { happened.push("There's nothing to add.") }
+  for gas in gas_names(job) {
+    line = lines.first_where(line => line.ends_with(" bar of {gas}.")) else continue
+    tenths = to_tenths(line.words().get(1) else panic("not a skipped gas"))
+    cylinder.skip(job, gas, tenths)
+    happened.push("Skipped: {from_tenths(tenths)} bar of {gas}.")
+  }
+
   happened.push(
     "Result: {from_tenths(cylinder.pressure)} bar of {cylinder.mix()}. Analyse it before use."
   )

@@ -2,9 +2,11 @@
 import ./gas { Bar, Gas, Pressure }
 import ./job { Job }
 import ./recipe { Recipe, can_blend, find_recipe, reaches }
+import ./skip { skip_small_additions }
 
-// A step that has nothing to add ends where it starts.
-pub data Step { gas: Gas, from: Pressure, to: Pressure }
+// A step that has nothing to add ends where it starts. So does one that was too small to bother
+// with, and then `skipped` is what it would have added.
+pub data Step { gas: Gas, from: Pressure, to: Pressure, skipped: Pressure = 0 }
 
 // The cylinder is bled down to `kept`, if it holds more, and then the steps are made in turn.
 pub type Plan { pub readonly job: Job, pub readonly kept: Pressure, pub readonly steps: [Step; 3] }
@@ -70,14 +72,15 @@ pub fn make_plan(job: Job) -> Plan {
   claim smallest_bleed(job) == if succeeds { some(result.bleed()) } else { none }
 
   if job.fill_pressure > job.working_pressure { fail NoPlan.above_working_pressure }
-  recipe = find_recipe(job) else {
+  closest = find_recipe(job) else {
     is_short = job.panel.has_limits() and find_recipe(job.with_full_supplies()) is not none
     fail if is_short { NoPlan.short_supplies } else { NoPlan.out_of_reach }
   }
 
-  first = next_step(recipe, job.order.first, recipe.kept)
-  second = next_step(recipe, job.order.second, first.to)
-  third = next_step(recipe, job.order.third, second.to)
+  recipe = skip_small_additions(job, closest)
+  first = next_step(recipe, closest, job.order.first, recipe.kept)
+  second = next_step(recipe, closest, job.order.second, first.to)
+  third = next_step(recipe, closest, job.order.third, second.to)
   Plan { job, kept: recipe.kept, steps: [first, second, third] }
 }
 
@@ -87,6 +90,7 @@ pub fn smallest_bleed(job: Job) -> Pressure? {
   job.pressure - (try find_recipe(job)).kept
 }
 
-fn next_step(recipe: Recipe, gas: Gas, from: Pressure) -> Step {
-  Step { gas, from, to: from + recipe.amount(gas) }
+fn next_step(recipe: Recipe, closest: Recipe, gas: Gas, from: Pressure) -> Step {
+  added = recipe.amount(gas)
+  Step { gas, from, to: from + added, skipped: if added == 0 { closest.amount(gas) } else { 0 } }
 }

@@ -101,8 +101,15 @@ pub fn describe_steps(plan: Plan) -> List<Text> {
   }
 
   if instructions.is_empty() { lines.push("There's nothing to add.") }
+  lines.append(describe_skipped(plan))
   lines.push("Result: {plan.job.fill_pressure} bar of {final_mix(plan)}. Analyse it before use.")
   lines
+}
+
+fn describe_skipped(plan: Plan) -> List<Text> {
+  plan.steps
+    .filter(step => step.skipped > 0)
+    .map(step => "Skipped: {step.skipped} bar of {plan.job.panel.name_of(step.gas)}.")
 }
 
 fn describe_step(plan: Plan, number: Int, instruction: Instruction) -> List<Text> {

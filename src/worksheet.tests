@@ -1,8 +1,9 @@
 import ./blender { follow, from_tenths, gas_names }
+import ./gas { SkipPressure }
 import ./job { Order }
 import ./panel { Panel }
 import ./plan { make_plan }
-import ./samples { Blend, edge_jobs, top_up }
+import ./samples { Blend, edge_jobs, top_up, with_nitrox, with_skip }
 import ./slow_search { SmallJob, best_recipe }
 
 test "each step gives the pressure to reach, and the mix that it leaves" {
@@ -94,6 +95,63 @@ test "a blender whose supplies are only just enough can follow the lines" (blend
   expect make_plan(job).bleed().units <= blend.bled
 }
 
+test "each skipped gas has a line just before the result, in the chosen order" {
+  job = with_skip(top_up(230, "21/35", "21/35", 232), 3)
+  expect describe_steps(make_plan(job)) == [
+    "1. Add air to 232.0 bar (+2.0), giving 21.0/34.7",
+    "Skipped: 0.7 bar of helium.",
+    "Skipped: 0.2 bar of oxygen.",
+    "Result: 232.0 bar of 21.0/34.7. Analyse it before use.",
+  ]
+  expect describe_steps(make_plan(Job { ..job, order: :topup_oxygen_helium }))[1..3]
+    == ["Skipped: 0.2 bar of oxygen.", "Skipped: 0.7 bar of helium."]
+}
+
+test "the top-up gas grows at its own place in the order" {
+  job = with_skip(with_nitrox(top_up(0, "21/0", "21/35", 232), 32), 3)
+  expect describe_steps(make_plan(Job { ..job, order: :topup_helium_oxygen })) == [
+    "1. Add 32.0% nitrox to 150.8 bar (+150.8), giving 32.0/0.0",
+    "2. Add helium to 232.0 bar (+81.2), giving 20.8/35.0",
+    "Skipped: 0.7 bar of oxygen.",
+    "Result: 232.0 bar of 20.8/35.0. Analyse it before use.",
+  ]
+}
+
+test "skipping helium can bring an oxygen warning that the plan didn't have" {
+  job = with_nitrox(top_up(0, "21/0", "39.8/0.5", 200), 40)
+  limited = Job { ..job, oxygen_limit: 39.9 }
+  expect not describe_steps(make_plan(limited)).any(line => line.contains("WARNING"))
+  expect describe_steps(make_plan(with_skip(limited, 2))) == [
+    "1. Add 40.0% nitrox to 200.0 bar (+200.0), giving 40.0/0.0",
+    "   WARNING: oxygen is above the equipment's 39.9% limit in step 1.",
+    "Skipped: 1.0 bar of helium.",
+    "Result: 200.0 bar of 40.0/0.0. Analyse it before use.",
+  ]
+}
+
+// Follows the job's lines with and without skipping. The bleed-down has to be the same, and each
+// step of helium or oxygen has to be either made in full or said to be skipped.
+fn follow_with_skip(job: Job, skip: SkipPressure) {
+  before = follow(job, describe_steps(make_plan(job)))
+  after = follow(with_skip(job, skip), describe_steps(make_plan(with_skip(job, skip))))
+  expect after.bled == before.bled and before.skipped.is_empty()
+  expect (after.added + after.skipped).filter(((gas, _)) => gas is "helium" | "oxygen").sorted()
+    == before.added.filter(((gas, _)) => gas is "helium" | "oxygen").sorted()
+}
+
+test "a blender is told of every skipped gas and gets the fill, at the edges in every order" {
+  job = Job { ..edge_jobs[each(0..edge_jobs.size)], order: each(Order.all) }
+  follow_with_skip(job, each(0.1, 0.2, 10))
+}
+
+test "a blender is told of every skipped gas and gets the fill, for any blend" (
+  blend: Blend,
+  skip: SkipPressure,
+) {
+  follow_with_skip(blend.job(), skip)
+  follow_with_skip(blend.job_with_least_supplies(), skip)
+}
+
 // Returns the tenths of a bar that the slow search would bleed.
 fn model_bleed(job: Job) -> Int? { job.pressure.units - (try best_recipe(job)).kept.units }
 
@@ -136,6 +194,15 @@ fn advice_for(job: Job) -> List<Text> {
 
 test "the advice is what trying every order and fuller supplies would give" (small: SmallJob) {
   expect advice_for(small.job()) == model_advice(small.job())
+}
+
+test "the skip figure changes neither the advice nor the job's figures" (
+  small: SmallJob,
+  skip: SkipPressure,
+) {
+  job = with_skip(small.job(), skip)
+  expect advice_for(job) == advice_for(small.job())
+  expect describe_job(job) == describe_job(small.job())
 }
 
 test "the advice is right for short, middling and full supplies, in every order" {
