@@ -2,7 +2,7 @@
 import ./dialog { Dialog, choose_by_number, pick }
 import ./gas {
   BadEntry, Gas, Mix, Pressure, parse_fill_pressure, parse_mix, parse_pressure, parse_share,
-  parse_supply, parse_topup,
+  parse_skip, parse_supply, parse_topup,
 }
 import ./job { Job, Order, usual_oxygen_limit, usual_tolerance }
 import ./panel { Panel }
@@ -19,6 +19,7 @@ pub table Figure | question: Str {
   helium         | "Helium supply (bar)"
   oxygen         | "Oxygen supply (bar)"
   bank           | "Top-up supply (bar)"
+  skip           | "Skip additions below (bar)"
 }
 
 pub fn enter_job(edit dialog: Dialog, panel: Panel) -> Job {
@@ -68,6 +69,7 @@ pub fn Figure.value_in(self, job: Job) -> Text {
     :helium => "{job.panel.helium}"
     :oxygen => "{job.panel.oxygen}"
     :bank => "{job.panel.bank}"
+    :skip => "{job.panel.skip}"
   }
 }
 
@@ -84,6 +86,7 @@ pub fn with_figure(job: Job, figure: Figure, text: Str) -> Job {
     :helium => Job { ..job, panel: Panel { ..job.panel, helium: parse_supply(text) } }
     :oxygen => Job { ..job, panel: Panel { ..job.panel, oxygen: parse_supply(text) } }
     :bank => Job { ..job, panel: Panel { ..job.panel, bank: parse_supply(text) } }
+    :skip => Job { ..job, panel: Panel { ..job.panel, skip: parse_skip(text) } }
   }
 }
 

@@ -44,6 +44,7 @@ pub table BadEntry | message: Str {
   share            | "Enter a percentage from 0 to 100, in whole tenths."
   topup            | "Enter a percentage from 21 to 40, in whole tenths."
   supply           | "Enter a pressure from 0 to 1000 bar, in whole tenths, or any."
+  skip             | "Enter a pressure from 0 to 10 bar, in whole tenths."
   mix              | "Enter the oxygen and helium percentages, such as 18/45, or 32/0 for nitrox."
   mix_total        | "Oxygen and helium can't add up to more than 100%."
 }
@@ -69,6 +70,11 @@ pub fn parse_topup(text: Str) -> TopupShare {
 }
 
 pub fn parse_supply(text: Str) -> Supply { Supply.read(text.trim()) else fail BadEntry.supply }
+
+pub fn parse_skip(text: Str) -> SkipPressure {
+  bar = Bar.read(text.trim()) else fail BadEntry.skip
+  SkipPressure.of(bar) else fail BadEntry.skip
+}
 
 // A lone number isn't taken as nitrox, since the blender may have meant to give the helium next.
 pub fn parse_mix(text: Str) -> Mix {

@@ -2,7 +2,7 @@ import cli
 import io
 import screen_io { Interrupted }
 import system
-import ./gas { Supply, TopupShare }
+import ./gas { SkipPressure, Supply, TopupShare }
 import ./panel { Panel, oxygen_in_air }
 import ./session
 
@@ -13,6 +13,7 @@ data Options {
   helium: Supply = :unlimited,        // the pressure that the helium can fill to, or any
   oxygen: Supply = :unlimited,        // the same for the oxygen
   bank: Supply = :unlimited,          // the same for the top-up gas
+  skip: SkipPressure = 0,             // skip additions of helium or oxygen below this
 }
 
 Options is cli.Cli {
@@ -20,7 +21,8 @@ Options is cli.Cli {
   topup as "--topup PERCENT",
   helium as "--helium BAR",
   oxygen as "--oxygen BAR",
-  bank as "--bank BAR"
+  bank as "--bank BAR",
+  skip as "--skip BAR"
 }
 
 fn main() -> u8 {
@@ -31,6 +33,7 @@ fn main() -> u8 {
     helium: options.helium,
     oxygen: options.oxygen,
     bank: options.bank,
+    skip: options.skip,
   }
 
   is_log_sound = session.run(log, panel) catch e {

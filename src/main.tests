@@ -6,10 +6,10 @@ import server/scenarios {
   run_command, start_command, write_file,
 }
 import ./blender { Cylinder, follow, from_tenths, gas_names }
-import ./gas { Bar, Mix, parse_mix }
+import ./gas { Bar, Mix, SkipPressure, parse_mix }
 import ./job { Job, Order }
 import ./plan { Plan, make_plan }
-import ./samples { Blend, edge_jobs, with_nitrox }
+import ./samples { Blend, edge_jobs, with_nitrox, with_skip }
 
 // The answers that enter a job, with every default taken.
 const top_up = "80\n21/35\n232\n18/45\n\n\n\n\n"
@@ -369,6 +369,7 @@ fn answers_for(job: Job) -> Text {
 fn options_for(job: Job) -> Text {
   panel = job.panel
   "--topup {panel.topup} --helium {panel.helium} --oxygen {panel.oxygen} --bank {panel.bank}"
+    + " --skip {panel.skip}"
 }
 
 // Enters the job, agrees to any bleed-down, follows the lines that are printed, and logs the fill.
@@ -459,6 +460,13 @@ test "what's asked, printed and logged is the same fill, at the edges" with scen
 test "what's asked, printed and logged is the same fill, for any blend" (blend: Blend)
     with scenarios {
   with_tool(() => fill_and_log(blend.job()))
+}
+
+test "what's printed and logged is the same fill, for any blend with steps skipped" (
+  blend: Blend,
+  skip: SkipPressure,
+) with scenarios {
+  with_tool(() => fill_and_log(with_skip(blend.job(), skip)))
 }
 
 test "the least bleed-down can be declined" with scenarios {
@@ -740,6 +748,10 @@ test "a bad value for the panel is refused by its option's name" with scenarios 
     ("--helium", "-1"),
     ("--oxygen", "1000.1"),
     ("--bank", "full"),
+    ("--skip", "11"),
+    ("--skip", "-0.1"),
+    ("--skip", "0.25"),
+    ("--skip", "any"),
   )
   with_tool(() => {
     finished = run_command("{option} {value}", top_up)
@@ -819,6 +831,7 @@ test "the panel's figures are refused, asked for and listed like the others" wit
       helium any       Helium supply (bar)
       oxygen 0.0       Oxygen supply (bar)
       bank any         Top-up supply (bar)
+      skip 0.0         Skip additions below (bar)
       order            Choose the fill order
 
     """
@@ -961,6 +974,129 @@ test "fuller supplies may save all, some or none of a bleed-down" with scenarios
   })
 }
 
+// Returns the cells that skipping can change, in the log's only row.
+fn logged_gases() -> Text {
+  ["bled_bar", "helium_bar", "oxygen_bar", "air_bar", "nitrox_bar", "planned_mix", "warnings"]
+    .flat_map(column => logged("fills.csv", column))
+    .join("|")
+}
+
+test "skip replans without the small step, and the log has the steps that were given"
+    with scenarios {
+  expected = """
+
+    Cylinder: 0.0 bar of 21.0/0.0, working pressure 232.0 bar
+    Target:   232.0 bar of 21.0/35.0, tolerance 0.5
+    Order:    helium, oxygen, 32.0% nitrox, with an oxygen limit of 40.0%
+
+    1. Add helium to 81.2 bar (+81.2), giving 0.0/100.0
+    2. Add 32.0% nitrox to 232.0 bar (+150.8), giving 20.8/35.0
+    Skipped: 0.7 bar of oxygen.
+    Result: 232.0 bar of 20.8/35.0. Analyse it before use.
+
+    Command (or help):
+    Cylinder's name or serial number:
+    Analysed mix (oxygen/helium %) [none]:
+    The fill is logged.
+
+    Command (or help):
+
+    """
+  with_tool(() => {
+    output =
+      output_for("0\n21/0\n232\n21/35\n\n\n\n1\nskip 3\nlog\nTwin 12\n20.9/35.1\n", "--topup 32")
+    expect output.contains("2. Add oxygen to 81.9 bar (+0.7)") and output.ends_with(expected)
+    expect logged_gases() == "0.0|81.2|0.0|0.0|150.8|20.8/35.0|"
+  })
+}
+
+test "a step of exactly the skip figure stays, and a skipped step takes its warnings with it"
+    with scenarios {
+  input = "0\n21/0\n232\n21/35\n\n\n\n2\nskip 0.8\nlog\nTwin 12\n\nskip 0\n"
+  whole = """
+    1. Add oxygen to 0.7 bar (+0.7), giving 100.0/0.0
+       WARNING: oxygen is above the equipment's 40.0% limit in step 1.
+    2. Add helium to 81.9 bar (+81.2), giving 0.9/99.1
+       WARNING: oxygen is above the equipment's 40.0% limit in step 2.
+    3. Add 32.0% nitrox to 232.0 bar (+150.1), giving 21.0/35.0
+    Result: 232.0 bar of 21.0/35.0. Analyse it before use.
+    """
+  shorter = """
+    1. Add helium to 81.2 bar (+81.2), giving 0.0/100.0
+    2. Add 32.0% nitrox to 232.0 bar (+150.8), giving 20.8/35.0
+    Skipped: 0.7 bar of oxygen.
+    Result: 232.0 bar of 20.8/35.0. Analyse it before use.
+    """
+  with_tool(() => {
+    expect plans_in(output_for(input, "--topup 32 --skip 0.7")).join("\n")
+      == "{whole}\n{shorter}\n{whole}"
+    expect logged_gases() == "0.0|81.2|0.0|0.0|150.8|20.8/35.0|"
+  })
+}
+
+test "new keeps the skip figure, and a gas that wasn't needed has no line" with scenarios {
+  input = "100\n20.9/0\n232\n21/0\n\n\n\n1\nnew\n230\n21/35\n232\n21/35\n\n\n\n6\nnew\n{top_up}"
+  expected = """
+    1. Add air to 232.0 bar (+132.0), giving 21.0/0.0
+    Skipped: 0.1 bar of oxygen.
+    Result: 232.0 bar of 21.0/0.0. Analyse it before use.
+    1. Add air to 232.0 bar (+2.0), giving 21.0/34.7
+    Skipped: 0.2 bar of oxygen.
+    Skipped: 0.7 bar of helium.
+    Result: 232.0 bar of 21.0/34.7. Analyse it before use.
+    1. Add helium to 156.4 bar (+76.4), giving 10.7/66.8
+    2. Add oxygen to 167.9 bar (+11.5), giving 16.9/62.2
+    3. Add air to 232.0 bar (+64.1), giving 18.0/45.0
+    Result: 232.0 bar of 18.0/45.0. Analyse it before use.
+    """
+  with_tool(() => {
+    expect plans_in(output_for(input, "--skip 3")).join("\n") == expected
+  })
+}
+
+test "a step is skipped after a bleed-down" with scenarios {
+  input = "150\n20.6/60\n232\n21/35\n\n\n\n1\ny\nlog\nTwin 12\n\n"
+  expected = """
+    The target can't be reached from what's in the cylinder.
+    The smallest bleed-down is 12.8 bar, from 150.0 to 137.2 bar.
+    Bleed down to 137.2 bar? [y/n]
+    1. Bleed down to 137.2 bar (-12.8)
+    2. Add air to 232.0 bar (+94.8), giving 20.8/35.5
+    Skipped: 0.7 bar of oxygen.
+    Result: 232.0 bar of 20.8/35.5. Analyse it before use.
+    """
+  with_tool(() => {
+    expect plans_in(output_for(input, "--skip 2")).join("\n") == expected
+    expect logged_gases() == "12.8|0.0|0.0|94.8|0.0|20.8/35.5|"
+  })
+}
+
+test "the skip figure is refused, asked for and listed like the others" with scenarios {
+  opening = "60\n31.8/0\n200\n32/0\n\n\n\n3\ntopup 32\n"
+  bad = "Enter a pressure from 0 to 10 bar, in whole tenths."
+  question = "Skip additions below (bar) [0.0]:\n"
+  help = """
+      bank any         Top-up supply (bar)
+      skip 10.0        Skip additions below (bar)
+      order            Choose the fill order
+    """
+  plan: List<Text> = [
+    "1. Add 32.0% nitrox to 200.0 bar (+140.0), giving 31.9/0.0",
+    "Skipped: 0.2 bar of oxygen.",
+    "Result: 200.0 bar of 31.9/0.0. Analyse it before use.",
+  ]
+
+  with_tool(() => {
+    reply = reply_to("skip 10.1\nskip any\nskip\n0.25\n10\nhelp\nskip\n\n", opening)
+    expect reply.starts_with(
+      "{bad} Nothing was changed.\n\nCommand (or help):\n".repeat(2)
+        + "{question}{bad}\n{question}\n"
+    )
+    expect reply.contains(help) and reply.contains("Skip additions below (bar) [10.0]:\n")
+    expect plans_in(reply) == plan + plan
+  })
+}
+
 type Move =
   | pressure
   | ask_pressure
@@ -974,6 +1110,7 @@ type Move =
   | helium
   | oxygen
   | bank
+  | skip
   | order
   | new
   | plan
@@ -1000,6 +1137,7 @@ fn Turn.apply_to(self, edit job: Job) -> Text {
     :helium => job.panel.helium = if @is_high { :unlimited } else { :up_to(12) }
     :oxygen => job.panel.oxygen = if @is_high { :up_to(18) } else { :up_to(0) }
     :bank => job.panel.bank = if @is_high { :unlimited } else { :up_to(19) }
+    :skip => job.panel.skip = if @is_high { 10 } else { 0 }
     :order => job.order = if @is_high { :topup_oxygen_helium } else { :oxygen_helium_topup }
     :new => job = Job { ..small_job, panel: job.panel }
     :ask_pressure | :plan | :typo | :log => {}
@@ -1018,6 +1156,7 @@ fn Turn.apply_to(self, edit job: Job) -> Text {
     :helium => "helium {job.panel.helium}\n"
     :oxygen => "oxygen\n{job.panel.oxygen}\n"
     :bank => "bank {job.panel.bank}\n"
+    :skip => "skip {job.panel.skip}\n"
     :order => "order\n{Int(job.order) + 1}\n"
     :new => "new\n{answers_for(job)}"
     :plan => "plan\n"
