@@ -43,6 +43,18 @@ pub type Plan { pub readonly job: Job, pub readonly kept: Pressure, pub readonly
     tenths_of(@steps, :topup),
   )
 
+  // Only helium or oxygen that's below the `skip` figure is skipped, and then none of it is added.
+  claim every step in @steps {
+    if step.skipped > 0 {
+      step.gas is not :topup and step.skipped < @job.panel.skip and step.from == step.to
+    }
+  }
+
+  // The top-up gas takes its place.
+  claim every step in @steps {
+    if step.skipped > 0 { tenths_of(@steps, :topup) >= step.skipped.units }
+  }
+
 pub type NoPlan = above_working_pressure | out_of_reach | short_supplies
 
 pub fn Step.added(self) -> Bar { @to - @from }
@@ -70,6 +82,21 @@ pub fn make_plan(job: Job) -> Plan {
   claim (fails NoPlan.short_supplies)
     == (fails and smallest_bleed(job.with_full_supplies()) is not none)
   claim smallest_bleed(job) == if succeeds { some(result.bleed()) } else { none }
+
+  // All the helium and oxygen that the search chose is either added or marked as skipped.
+  claim if succeeds {
+    find_recipe(job) is some(found) and every step in result.steps {
+      step.gas is :topup or step.added() + step.skipped == found.amount(step.gas)
+    }
+  }
+
+  // The steps are what skipping leaves of that recipe, which is all of it if `skip` is 0.
+  claim if succeeds {
+    find_recipe(job) is some(found) and every step in result.steps {
+      step.added() == skip_small_additions(job, found).amount(step.gas)
+        and (job.panel.skip > 0 or step.added() == found.amount(step.gas))
+    }
+  }
 
   if job.fill_pressure > job.working_pressure { fail NoPlan.above_working_pressure }
   closest = find_recipe(job) else {

@@ -69,6 +69,7 @@ pub spec fn Recipe.is_right_for(self, job: Job) -> Bool {
 // Whether a recipe that adds up to the fill pressure is within the tolerance and the supplies.
 pub fn Recipe.works_for(self, job: Job) -> Bool {
   require @kept <= job.pressure, @kept + @helium + @oxygen + @topup == job.fill_pressure
+  claim result == @is_right_for(job)
 
   fill = job.fill_pressure.units
   slack = fill * job.tolerance.units

@@ -6,7 +6,7 @@ import ./instructions { Instruction, instructions_for }
 import ./job { Job }
 import ./oxygen { is_bleed_too_rich }
 import ./panel { Panel }
-import ./plan { NoPlan, Plan }
+import ./plan { NoPlan, Plan, Step }
 
 pub fn describe_job(job: Job) -> List<Text> {
   var lines: List<Text> = [
@@ -87,10 +87,29 @@ spec fn numbered(plan: Plan, instructions: [Instruction], count: Int) -> [Text] 
   numbered(plan, instructions, count - 1) + describe_step(plan, count, instructions[count - 1])
 }
 
+// The line that a step has if it's skipped.
+spec fn skipped_line(step: Step) -> [Text] {
+  if step.skipped == 0 { return [] }
+  match step.gas {
+    :helium => ["Skipped: {step.skipped} bar of helium."]
+    :oxygen => ["Skipped: {step.skipped} bar of oxygen."]
+    :topup => []
+  }
+}
+
+spec fn skipped_lines(plan: Plan) -> [Text] {
+  [first, second, third] = plan.steps
+  skipped_line(first) + skipped_line(second) + skipped_line(third)
+}
+
 pub fn describe_steps(plan: Plan) -> List<Text> {
-  // Every instruction is there, in order, and only one line follows the last.
+  // Every instruction is there, in order, then every skipped gas, and then only one more line.
   spec wanted = instructions_for(plan)
-  claim wanted.is_empty() or result[..result.size - 1] == numbered(plan, wanted, wanted.size)
+  claim if wanted.is_empty() {
+    skipped_lines(plan).is_empty()
+  } else {
+    result[..result.size - 1] == numbered(plan, wanted, wanted.size) + skipped_lines(plan)
+  }
 
   instructions = instructions_for(plan)
   var lines = List<Text>()
@@ -107,6 +126,8 @@ pub fn describe_steps(plan: Plan) -> List<Text> {
 }
 
 fn describe_skipped(plan: Plan) -> List<Text> {
+  claim result == skipped_lines(plan)
+
   plan.steps
     .filter(step => step.skipped > 0)
     .map(step => "Skipped: {step.skipped} bar of {plan.job.panel.name_of(step.gas)}.")
