@@ -20,6 +20,11 @@ printf '%s\n' 999.9 100/0 1000 0/50 '' 100 '' '' \
   | "$PROGRAM" --helium 999.9 --oxygen 999.9 --bank 999.9 > out
 expect_text out 'No other order has a plan.'
 
+# The highest pressure and the highest skip figure, with both gases skipped.
+printf '%s\n' 980 21/35 1000 21/35 '' 100 '' '' | "$PROGRAM" --skip 10 > out
+expect_text out '1. Add air to 1000.0 bar (+20.0), giving 21.0/34.3'
+expect_text out 'Skipped: 7.0 bar of helium.'
+
 # A log that isn't a file.
 printf '%s\n' 0 21/0 200 21/0 '' '' '' '' log A '' > answers
 "$PROGRAM" --log /dev/null < answers > out
