@@ -35,6 +35,7 @@ After a plan, it takes commands:
 |-|-|
 | `pressure`, `mix`, `working`, `target`, `fill`, `tolerance`, `limit` | Changes that figure and replans, as in `fill 200`. With no value, it asks for one |
 | `topup`, `helium`, `oxygen`, `bank` | The same, for the gases on your panel |
+| `skip` | The same, for the size of step that's too small to bother with |
 | `order` | Changes the fill order and replans |
 | `plan` | Plans again with the same figures |
 | `log` | Asks for the cylinder's name and the analysed mix, and adds a row to `fills.csv`, or to the file given by `--log FILE` |
@@ -70,6 +71,18 @@ For 80 bar of 21/35 that's to become 232 bar of 18/45, with helium first, that g
 To take that advice, answer no and type `order`. If your supplies can't make the fill in your order
 at all, the console names the order that would bleed the least, or says that none has a plan.
 
+`skip`, from 0 to 10 bar, spares you any smaller step of helium or oxygen, and adds that much more
+top-up gas. It starts at 0, and `new` keeps it too. With `--topup 32 --skip 3`, an empty cylinder
+becomes 232 bar of 21/35 like this:
+
+    1. Add helium to 81.2 bar (+81.2), giving 0.0/100.0
+    2. Add 32.0% nitrox to 232.0 bar (+150.8), giving 20.8/35.0
+    Skipped: 0.7 bar of oxygen.
+    Result: 232.0 bar of 20.8/35.0. Analyse it before use.
+
+A small step stays if skipping it would take the mix outside the tolerance, or end a step above its
+supply. The mixes, the warnings and the log are those of the steps that you're given.
+
 ## Limits
 - **The console doesn't know of gas that you've added.** To replan once you've added any, analyse
   the cylinder and change both `pressure` and `mix`.
@@ -84,6 +97,7 @@ at all, the console names the order that would bleed the least, or says that non
   tolerance, as the example's 35.5% helium is, and the real mix can be outside it. It may even put a
   little helium in nitrox: 150 bar of 50/0 becomes 32.5/0.5 for 200 bar of 32/0. A tighter tolerance
   brings the plan closer.
+- **Skipping has no margin either,** so it can take the plan to the very edge of the tolerance.
 - **The oxygen limit is on the cylinder's mix,** and is 40% unless you change it. Pure oxygen that
   passes through the whip and the valve isn't warned of.
 - **A fill can get a second row in the log,** from `plan` and then `log`, or from a retry after a
@@ -103,6 +117,15 @@ For ideal gases, and any figures that the console accepts.
 - If any bleed-down and additions in tenths of a bar reach the target within the working pressure,
   with your panel and in your order, there's a plan, and none of them bleeds less than it does.
   Planning never crashes.
+
+**Skipping**
+- All of the above holds whatever is skipped.
+- Only helium or oxygen that's below your `skip` figure is skipped, and top-up gas takes its place.
+  The rest of the plan is what the search chose, and with `skip` at 0 all of it is.
+- A small step only stays if skipping it would miss the tolerance or end a step above its supply.
+  Both gases are skipped if they can be, and otherwise the oxygen if it can be.
+- Each skipped gas has a line with its amount, in your order, just before the plan's last line. No
+  other gas has one.
 
 **The advice**
 - The supplies are the reason for no plan exactly when there'd be one with every supply at `any`.
@@ -161,6 +184,7 @@ range, and unless a mix adds up to 100% or less.
   been shown again, on generated lists of commands.
 - The choice among the plans that bleed the least, and the lines of advice, against a search of
   every plan at small pressures.
+- That `skip` doesn't change the advice, on generated jobs.
 - That a log which has been edited or cut short keeps what it had, and gets the fill as its next
   row, with each value under its own column's name. An older log gets `nitrox_bar`, and keeps every
   other byte.
