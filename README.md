@@ -107,7 +107,10 @@ supply. The mixes, the warnings and the log are those of the steps that you're g
   disks a power cut at that instant can lose all of it.
 
 ## What's proved
-For ideal gases, and any figures that the console accepts.
+These hold for ideal gases, and any figures that the console accepts. They start from the figures as
+the console holds them. That it reads your answers correctly, and that a command or an option sets
+the figure that you meant, is only tested. A crash is ruled out while the steps are worked out, but
+not while the console asks, advises, prints or logs.
 
 **The plan**
 - No addition is negative, and no step ends above the working pressure.
@@ -115,13 +118,12 @@ For ideal gases, and any figures that the console accepts.
 - The steps are in your order and end at your fill pressure, with oxygen and helium both within the
   tolerance.
 - If any bleed-down and additions in tenths of a bar reach the target within the working pressure,
-  with your panel and in your order, there's a plan, and none of them bleeds less than it does.
-  Planning never crashes.
+  with your panel and in your order, there's a plan. No other way of doing it bleeds less.
 
 **Skipping**
 - All of the above holds whatever is skipped.
 - Only helium or oxygen that's below your `skip` figure is skipped, and top-up gas takes its place.
-  The rest of the plan is what the search chose, and with `skip` at 0 all of it is.
+  No other amount changes, nor does the bleed-down. With `skip` at 0, nothing is skipped.
 - A small step only stays if skipping it would miss the tolerance or end a step above its supply.
   Both gases are skipped if they can be, and otherwise the oxygen if it can be.
 - Each skipped gas has a line with its amount, in your order, just before the plan's last line. No
@@ -130,44 +132,45 @@ For ideal gases, and any figures that the console accepts.
 **The advice**
 - The supplies are the reason for no plan exactly when there'd be one with every supply at `any`.
 - The saving from fuller supplies is just what the plan with every supply at `any` would save.
-- With the same figures, a suggested order has a plan, which bleeds just what was promised. No order
-  bleeds less, and none that's listed before it bleeds as little. One is found whenever any order
-  would save something, or would have a plan where yours has none.
+- An order is found whenever one would bleed less than yours, or has a plan where yours has none.
+  It's the one that bleeds the least, and on a tie the first in the list.
+- With the same figures, that order has a plan, which bleeds just what was promised.
 
-These proofs stop at the orders and the amounts. Putting them into lines is only tested.
+That this advice is printed, with the right order and amounts, is only tested.
 
 **The lines that you follow**
 - Planning starts with a warning, plan or no plan, exactly when the cylinder is above its working
   pressure. That this warning isn't printed anywhere else is only tested.
-- The bleed-down and every addition, however small, each have a numbered line, which gives the gas
-  and the pressure to reach. Following those lines in turn gives the planned fill.
-- A line has an oxygen warning exactly when the cylinder's mix is above the limit at some tenth of a
-  bar in that step, including its start. For a bleed-down, that's the mix that's bled off.
+- The bleed-down and every addition that isn't skipped each have a numbered line, with the pressure
+  to reach. Following those lines in turn gives the planned fill.
+- A step has an oxygen warning exactly when the cylinder's mix is above the limit at some tenth of a
+  bar in it, including its start. For a bleed-down, that's the mix that's bled off.
 - You're asked about every bleed-down, with the pressure to bleed to, before any step is printed. A
   yes gets you the steps, and a no doesn't.
 
-For a step, these proofs stop at the pressure to reach. The rest of its line is only tested, and so
-are the gases' names and reading your answer as a yes or a no. They don't rule out a crash while the
-lines are written.
+That each gas is called by its right name is only tested. So are the printed size of each step and
+bleed-down, and every printed mix, including the result.
 
 **A replan**
 - After a yes to a bleed-down, no other plan is made until you've given the pressure again, and that
   question has no default.
 - Every plan starts from the last valid pressure that you gave.
 
-These proofs start where an answer has been read as a yes or as a pressure. That you aren't asked
-more often, and the reminder's words and figures, are only tested.
+That you aren't asked more often, and the reminder's words and figures, are only tested.
 
 **The log**
 - It only gets the plan that was last shown, and that plan is for the current figures.
-- `log` writes its row at most once, and only says that the fill is logged if that write succeeded.
-  It then drops the plan. A write that failed is still remembered when you leave the console.
-- The amounts of gas for the row are the plan's. The top-up gas counts as air at 21%, and otherwise
-  as nitrox.
-- The row's warnings name oxygen exactly when the bleed-down or a step is too rich, and the analysis
-  exactly when that's outside the tolerance. You're warned of such an analysis before it's logged.
+- `log` writes to the file at most once, and only says that the fill is logged if that write
+  succeeded. It then drops the plan.
+- When you leave, the console knows whether any write failed. Exiting with 1 for it is only tested.
+- The helium, oxygen and top-up gas that are worked out for the row are the plan's. The top-up gas
+  counts as air at 21%, and otherwise as nitrox.
+- The warnings for the row name oxygen exactly when the bleed-down or a step is too rich, and the
+  analysis exactly when that's outside the tolerance. You're warned of such an analysis before it's
+  logged.
 
-These proofs stop before the row is laid out as CSV and saved.
+What ends up in the file is only tested: that the row is there, that each value is under the right
+column, and that the earlier rows are kept.
 
 ## What's checked as it runs
 Pressures and percentages are whole tenths by their type. What you type is refused unless it's in
