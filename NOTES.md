@@ -1,9 +1,7 @@
 # Notes
 
 ## Open questions
-- Should a small step be skipped even if the fill then misses the tolerance, or a step ends above
-  its supply? The ticket for `skip` makes no exception, but rules 3 and 9 forbid both. For now such
-  a step stays in the plan, with no line to say why.
+None.
 
 ## Rules that must always hold
 1. I'm never asked to add less than nothing, and every pressure is a whole tenth of a bar.
@@ -29,8 +27,9 @@
 - Of the plans that bleed the least, the closest in helium is chosen, then the closest in oxygen,
   then the one with the least helium, and then the one with the least top-up gas. Its small steps
   are skipped after that, so `skip` never changes the bleed-down or the advice.
-- A small step stays if skipping it would break rule 3 or 9. If both gases are small, both are
-  skipped if they can be. If either can go but not both, the oxygen does, to keep the helium closest.
+- A small step stays if skipping it would break rule 3 or 9, with no line to say why. If both gases
+  are small, both are skipped if they can be. If either can go but not both, the oxygen does, to
+  keep the helium closest.
 - A skipped gas becomes top-up gas even in a plan that had none, so that may not save a step.
 - The top-up gas is "air" at 21%. Otherwise it's named as in "32.0% nitrox", in the menus and the
   log too.
