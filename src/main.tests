@@ -594,6 +594,68 @@ test "a yes is logged as it was planned, and new forgets it" with scenarios {
   })
 }
 
+const ask_mix = "Measured mix (oxygen/helium %):\n"
+const bad_mix = "Enter the oxygen and helium percentages, such as 18/45, or 32/0 for nitrox."
+const fill_is_finished = "That fill is finished, so read the gauge and analyse the cylinder again."
+
+test "a replan after a finished fill doesn't count on the mix from before it" with scenarios {
+  expected = """
+    {fill_is_finished}
+    {ask_pressure}{ask_mix}{bad_mix}
+    {ask_mix}
+    Cylinder: 232.0 bar of 21.1/35.3, working pressure 232.0 bar
+    Target:   232.0 bar of 18.0/45.0, tolerance 0.5
+    Order:    helium, oxygen, air, with an oxygen limit of 40.0%
+
+    The target can't be reached from what's in the cylinder.
+    The smallest bleed-down is 33.0 bar, from 232.0 to 199.0 bar.
+    Bleed down to 199.0 bar? [y/n]
+    1. Bleed down to 199.0 bar (-33.0)
+    2. Add helium to 232.0 bar (+33.0), giving 18.1/44.5
+    Result: 232.0 bar of 18.1/44.5. Analyse it before use.
+
+    Command (or help):
+
+    """
+  with_tool(() => {
+    expect reply_to("target 18/45\n232\n\n21.1/35.3\ny\n", "{agreed}log\nTwin 12\n21.1/35.3\n")
+      == expected
+  })
+}
+
+test "after a finished fill, the pressure and the mix are each given once" with scenarios {
+  ask_both = "{fill_is_finished}\n{ask_pressure}{ask_mix}"
+  (answers, questions) = each(
+    ("pressure 220\n18.2/44.8", "{fill_is_finished}\n{ask_mix}"),
+    ("mix 18.2/44.8\n220", "{fill_is_finished}\n{ask_pressure}"),
+    ("pressure\n220\n18.2/44.8", ask_both),
+    ("mix\n220\n18.2/44.8", ask_both),
+    ("fill\n\n220\n18.2/44.8", "Fill pressure (bar) [232.0]:\n{ask_both}"),
+    (
+      "mix x\nplan\n220\n18.2/44.8",
+      "{bad_mix} Nothing was changed.\n\nCommand (or help):\n{ask_both}",
+    ),
+  )
+
+  with_tool(() => {
+    expect reply_to("{answers}\nplan\n", "{top_up}log\nTwin 12\n18.2/44.8\n")
+      == questions + sheet_for("220\n18.2/44.8\n232\n18/45\n\n\n\n1\n").repeat(2)
+  })
+}
+
+test "a fill that couldn't be saved is finished too, however often it's tried" with scenarios {
+  attempts = each(1, 2)
+  with_tool(() => {
+    write_file("fills.csv", "time,tank\n")
+    finished = run_command("", "{top_up}{"log\nA\n\n".repeat(attempts)}plan\n232\n18/45\n")
+    expect finished.exit_code == 1
+    expect finished.stderr.count("has no column called cylinder") == attempts
+    expect finished.stdout.ends_with(
+      "{fill_is_finished}\n{ask_pressure}{ask_mix}" + sheet_for("232\n18/45\n232\n18/45\n\n\n\n1\n")
+    )
+  })
+}
+
 test "a cylinder above its working pressure has a warning, plan or no plan" with scenarios {
   expected = """
 
