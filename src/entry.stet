@@ -27,8 +27,12 @@ pub fn enter_job(edit dialog: Dialog, panel: Panel) -> Job {
     last parse_pressure returned reading and reading == result.pressure
   }
 
+  claim if succeeds {
+    last parse_measured_mix returned reading and reading == result.mix
+  }
+
   pressure = enter_pressure(edit dialog)
-  mix = ask_for(edit dialog, Figure.mix.question, none, parse_mix)
+  mix = enter_mix(edit dialog)
   working_pressure = ask_for(edit dialog, Figure.working.question, none, parse_fill_pressure)
   target = ask_for(edit dialog, Figure.target.question, none, parse_mix)
   fill_pressure =
@@ -56,6 +60,18 @@ pub fn enter_pressure(edit dialog: Dialog) -> Pressure {
   ask_for(edit dialog, Figure.pressure.question, none, parse_pressure)
 }
 
+// There's no default, since only the analyser can tell.
+pub fn enter_mix(edit dialog: Dialog) -> Mix {
+  claim if succeeds {
+    last parse_measured_mix returned reading and reading == result
+  }
+
+  ask_for(edit dialog, Figure.mix.question, none, parse_measured_mix)
+}
+
+// It has its own name so that a claim can tell the cylinder's mix from a target.
+fn parse_measured_mix(text: Str) -> Mix { parse_mix(text) }
+
 pub fn Figure.value_in(self, job: Job) -> Text {
   match self {
     :pressure => "{job.pressure}"
@@ -76,7 +92,7 @@ pub fn Figure.value_in(self, job: Job) -> Text {
 pub fn with_figure(job: Job, figure: Figure, text: Str) -> Job {
   match figure {
     :pressure => Job { ..job, pressure: parse_pressure(text) }
-    :mix => Job { ..job, mix: parse_mix(text) }
+    :mix => Job { ..job, mix: parse_measured_mix(text) }
     :working => Job { ..job, working_pressure: parse_fill_pressure(text) }
     :target => Job { ..job, target: parse_mix(text) }
     :fill => Job { ..job, fill_pressure: parse_fill_pressure(text) }
@@ -97,6 +113,14 @@ pub fn reenter_figure(edit dialog: Dialog, job: Job, figure: Figure) -> Job {
       last parse_pressure returned reading and reading == result.pressure
     } else {
       parse_pressure never called and result.pressure == job.pressure
+    }
+  }
+
+  claim if succeeds {
+    if figure is :mix {
+      last parse_measured_mix returned reading and reading == result.mix
+    } else {
+      parse_measured_mix never called and result.mix == job.mix
     }
   }
 

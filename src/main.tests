@@ -1163,6 +1163,7 @@ type Move =
   | pressure
   | ask_pressure
   | mix
+  | ask_mix
   | working
   | target
   | fill
@@ -1179,8 +1180,8 @@ type Move =
   | typo
   | log
 
-// `gauge` is the blender's answer, if the turn asks for the pressure.
-data Turn { move: Move, is_high: Bool, agrees: Bool, gauge: Gauge }
+// `gauge` and `analysed` are the blender's answers, if the turn asks for the pressure or the mix.
+data Turn { move: Move, is_high: Bool, agrees: Bool, gauge: Gauge, analysed: Mix }
 type Gauge = Bar where 0 <= it <= 30
 type Turns = List<Turn> where it.size <= 16
 
@@ -1202,13 +1203,14 @@ fn Turn.apply_to(self, edit job: Job) -> Text {
     :skip => job.panel.skip = if @is_high { 10 } else { 0 }
     :order => job.order = if @is_high { :topup_oxygen_helium } else { :oxygen_helium_topup }
     :new => job = Job { ..small_job, panel: job.panel }
-    :ask_pressure | :plan | :typo | :log => {}
+    :ask_pressure | :ask_mix | :plan | :typo | :log => {}
   }
 
   match @move {
     :pressure => "pressure {job.pressure}\n"
     :ask_pressure => "pressure\n"
     :mix => "mix {job.mix}\n"
+    :ask_mix => "mix\n"
     :working => "working {job.working_pressure}\n"
     :target => "target\n{job.target}\n"
     :fill => "fill\n{job.fill_pressure}\n"
@@ -1243,30 +1245,41 @@ fn cylinder_lines_for(job: Job) -> List<Text> {
 fn is_about_cylinder(line: Str) -> Bool {
   line.starts_with("Cylinder: ")
     or line.starts_with("You agreed")
+    or line == fill_is_finished
     or line.contains("its working pressure")
 }
 
-test "any sitting plans from the gauge, and logs each plan that was agreed to once" (turns: Turns)
+test "any sitting plans from the last readings, and logs each agreed plan once" (turns: Turns)
     with scenarios {
   var job = small_job, can_log = true, input = answers_for(small_job), fills = List<Job>()
   var reminder: Text? = none
   var cylinder_lines = cylinder_lines_for(job)
-  for turn in turns + [Turn { move: :log, is_high: true, agrees: true, gauge: 0 }] {
+  last_turn = Turn { move: :log, is_high: true, agrees: true, gauge: 0, analysed: job.mix }
+  for turn in turns + [last_turn] {
     input.add(turn.apply_to(edit job))
     if turn.move is :log {
       if can_log {
         input.add("A\n\n")
         fills.push(job)
+        reminder = fill_is_finished
       }
 
       can_log = false
     } else if turn.move is not :typo {
-      if turn.move is :pressure | :new { reminder = none }
+      is_finished = reminder == fill_is_finished and turn.move is not :new
+      if turn.move is :pressure | :new and not is_finished { reminder = none }
       if reminder is some(line) { cylinder_lines.push(line) }
-      if reminder is not none or turn.move is :ask_pressure {
+
+      // Unless the fill is finished, `mix` asks its own question before a bleed-down's.
+      gives_mix = turn.move is :ask_mix or (is_finished and turn.move is not :mix)
+      if gives_mix { job.mix = turn.analysed }
+      if gives_mix and not is_finished { input.add("{job.mix}\n") }
+      if turn.move is :ask_pressure or (reminder is not none and turn.move is not :pressure) {
         job.pressure = turn.gauge
         input.add("{turn.gauge}\n")
       }
+
+      if gives_mix and is_finished { input.add("{job.mix}\n") }
 
       reminder = none
       cylinder_lines.append(cylinder_lines_for(job))

@@ -7,7 +7,7 @@ import ./entry {
   choose_order, enter_analysis, enter_job, enter_pressure, reenter_figure, with_figure,
 }
 import ./fill_log { Fill }
-import ./gas { Pressure, parse_pressure }
+import ./gas { Mix, Pressure, parse_pressure }
 import ./job { Job }
 import ./log_text { NotALog }
 import ./panel { Panel }
@@ -34,6 +34,21 @@ spec fn is_last_reading(pressure: Pressure) -> Bool {
   after parse_pressure returned reading { reading == pressure or parse_pressure returned _ }
 }
 
+// Whether every finished fill has been followed by readings of both the pressure and the mix. The
+// analysis is the last of `log`'s questions.
+spec fn is_cylinder_read() -> Bool {
+  after enter_analysis returned _ {
+    parse_pressure returned _ and entry.parse_measured_mix returned _
+  }
+}
+
+// Whether each reading of the cylinder's mix was either this mix, or was followed by another.
+spec fn is_last_mix(mix: Mix) -> Bool {
+  after entry.parse_measured_mix returned reading {
+    reading == mix or entry.parse_measured_mix returned _
+  }
+}
+
 // Returns whether every write to the log succeeded.
 pub fn run(log: Path, panel: Panel) -> Bool {
   // The log only ever gets the plan that was last shown, and a write that fails is never forgotten.
@@ -52,6 +67,13 @@ pub fn run(log: Path, panel: Panel) -> Bool {
     if question == entry.Figure.pressure.question and default is not none { is_gauge_read() }
   }
 
+  // After a finished fill, saved or not, the same goes for both the pressure and the mix.
+  claim before make_plan(job) { is_cylinder_read() and is_last_mix(job.mix) }
+  claim before entry.ask_for(_, question, default) {
+    is_reading = question == entry.Figure.pressure.question or question == entry.Figure.mix.question
+    if is_reading and default is not none { is_cylinder_read() }
+  }
+
   var dialog = Dialog(), is_log_sound = true
   Console.print("Trimix top-up console. Enter by itself takes the value in [brackets].")
   var session = planned(enter_job(edit dialog, panel))
@@ -62,7 +84,7 @@ pub fn run(log: Path, panel: Panel) -> Bool {
 
     invariant is_log_sound == fill_log.append never failed
     invariant (session.bled_to is none) == is_gauge_read()
-    invariant is_last_reading(session.job.pressure)
+    invariant is_last_reading(session.job.pressure) and is_last_mix(session.job.mix)
 
     Console.print("")
     line = dialog.ask("Command (or help):") catch Interrupted(_) { break }
