@@ -22,6 +22,8 @@ None.
 13. A gas is only skipped if it's below my `skip` figure, and I'm told each time. The top-up gas and
     a bleed-down are never skipped.
 14. With `skip` at 0, I get the plan that the search chose, unchanged.
+15. Once a fill is finished, I'm shown no other plan until I've given both the pressure and the mix
+    again, and that plan starts from them.
 
 ## Other rules
 - Of the plans that bleed the least, the closest in helium is chosen, then the closest in oxygen,

@@ -43,8 +43,12 @@ After a plan, it takes commands:
 | `help`, `quit` | Lists the commands with the current figures, or leaves |
 
 After a yes to a bleed-down, the console can't know whether you've bled yet. So the next replan
-first asks for the cylinder's pressure, with no default, even if the fill has been logged. Read the
-gauge and enter what it shows. `pressure 117.6` gives that reading too, and `new` forgets the yes.
+first asks for the cylinder's pressure, with no default. Read the gauge and enter what it shows.
+`pressure 117.6` gives that reading too, and `new` forgets the yes.
+
+Once you've answered `log`'s questions, the fill is finished, even if it couldn't be saved. So the
+next replan asks for both the pressure and the mix, with no defaults. `pressure 220` or `mix 18/45`
+gives that one, and `new` forgets the fill.
 
 You can add columns to the log or move them, as long as its first row keeps all of the console's own
 column names and it's saved with commas. The top-up gas goes under `air_bar` or `nitrox_bar`. A log
@@ -84,8 +88,8 @@ A small step stays if skipping it would take the mix outside the tolerance, or e
 supply. The mixes, the warnings and the log are those of the steps that you're given.
 
 ## Limits
-- **The console doesn't know of gas that you've added.** To replan once you've added any, analyse
-  the cylinder and change both `pressure` and `mix`.
+- **Until you log a fill, the console doesn't know of gas that you've added.** To replan in the
+  middle of one, analyse the cylinder and change both `pressure` and `mix`.
 - **A supply falls as it's used, and the console doesn't lower the figure.** Enter what it can
   really deliver.
 - **The gases are ideal,** and at one temperature. It counts 0 bar as empty, and takes air as 21%
@@ -154,9 +158,11 @@ bleed-down, and every printed mix, including the result.
 **A replan**
 - After a yes to a bleed-down, no other plan is made until you've given the pressure again, and that
   question has no default.
-- Every plan starts from the last valid pressure that you gave.
+- Once you've answered `log`'s questions, no other plan is made until you've given both the pressure
+  and the mix again, and neither question has a default.
+- Every plan starts from the last valid pressure and mix that you gave for the cylinder.
 
-That you aren't asked more often, and the reminder's words and figures, are only tested.
+That you aren't asked more often, and the reminders' words and figures, are only tested.
 
 **The log**
 - It only gets the plan that was last shown, and that plan is for the current figures.
@@ -183,8 +189,8 @@ range, and unless a mix adds up to 100% or less.
   and the reasons for no plan. A model blender follows the printed lines a tenth of a bar at a time,
   for generated jobs and for edge cases in all six orders, and each line has to match what happened.
 - Which value goes in which column of the log, against that same blender.
-- When you're asked for the pressure again, and that a fill can't be logged again until a plan has
-  been shown again, on generated lists of commands.
+- When you're asked for the pressure or the mix again, and that a fill can't be logged again until a
+  plan has been shown again, on generated lists of commands.
 - The choice among the plans that bleed the least, and the lines of advice, against a search of
   every plan at small pressures.
 - That `skip` doesn't change the advice, on generated jobs.

@@ -108,19 +108,22 @@ pub fn with_figure(job: Job, figure: Figure, text: Str) -> Job {
 
 // Asks for one figure again, and returns the job with the answer in it.
 pub fn reenter_figure(edit dialog: Dialog, job: Job, figure: Figure) -> Job {
+  claim before ask_for(_, question, _) { question == figure.question }
+  claim figure is :pressure or parse_pressure never called
   claim if succeeds {
     if figure is :pressure {
       last parse_pressure returned reading and reading == result.pressure
     } else {
-      parse_pressure never called and result.pressure == job.pressure
+      result.pressure == job.pressure
     }
   }
 
+  claim figure is :mix or parse_measured_mix never called
   claim if succeeds {
     if figure is :mix {
       last parse_measured_mix returned reading and reading == result.mix
     } else {
-      parse_measured_mix never called and result.mix == job.mix
+      result.mix == job.mix
     }
   }
 

@@ -561,7 +561,7 @@ test "only a reading settles a yes, and only another yes asks again" with scenar
 
 test "a command that doesn't replan neither asks for the pressure nor forgets the yes"
     with scenarios {
-  command = each("", "help", "fil 200", "fill x", "pressure 1001", "log\nA\n", "log\nA\n\nlog")
+  command = each("", "help", "fil 200", "fill x", "pressure 1001")
   with_tool(() => {
     expect reply_to("plan\n150\ny\n", "{agreed}{command}\n") == read_again + sheet_for(agreed)
   })
@@ -587,8 +587,8 @@ test "pressure by itself asks once after a yes, with no default" with scenarios 
 test "a yes is logged as it was planned, and new forgets it" with scenarios {
   nitrox = "0\n21/0\n232\n32/0\n\n\n\n1\n"
   with_tool(() => {
-    output = output_for("{agreed}log\nTwin 12\n\nplan\n150\ny\nnew\n{nitrox}plan\n")
-    expect output.count("You agreed") == 1
+    output = output_for("{agreed}log\nTwin 12\n\nplan\n150\n10/70\ny\nnew\n{nitrox}plan\n")
+    expect output.count(fill_is_finished) == 1 and not output.contains("You agreed")
     expect output.ends_with(sheet_for(nitrox).repeat(2))
     expect logged_amounts() == [["150.0"], ["32.4"], ["0.0"]]
   })
@@ -640,6 +640,16 @@ test "after a finished fill, the pressure and the mix are each given once" with 
   with_tool(() => {
     expect reply_to("{answers}\nplan\n", "{top_up}log\nTwin 12\n18.2/44.8\n")
       == questions + sheet_for("220\n18.2/44.8\n232\n18/45\n\n\n\n1\n").repeat(2)
+  })
+}
+
+test "only a replan or new settles a finished fill, and its reminder replaces a yes's"
+    with scenarios {
+  opening = "{agreed}log\nA\n\n{each("", "log\n", "help\n", "pressure 1001\n")}"
+  with_tool(() => {
+    expect reply_to("plan\n150\n10/70\ny\n", opening)
+      == "{fill_is_finished}\n{ask_pressure}{ask_mix}{sheet_for(agreed)}"
+    expect reply_to("plan\n", "{opening}new\n{top_up}") == sheet_for(top_up)
   })
 }
 
@@ -1074,7 +1084,7 @@ test "skip replans without the small step, and the log has the steps that were g
 
 test "a step of exactly the skip figure stays, and a skipped step takes its warnings with it"
     with scenarios {
-  input = "0\n21/0\n232\n21/35\n\n\n\n2\nskip 0.8\nlog\nTwin 12\n\nskip 0\n"
+  input = "0\n21/0\n232\n21/35\n\n\n\n2\nskip 0.8\nlog\nTwin 12\n\nskip 0\n0\n21/0\n"
   whole = """
     1. Add oxygen to 0.7 bar (+0.7), giving 100.0/0.0
        WARNING: oxygen is above the equipment's 40.0% limit in step 1.

@@ -4,7 +4,8 @@ import screen_io { Interrupted }
 import ./command { describe_commands, parse_command }
 import ./dialog { Dialog, confirm, say }
 import ./entry {
-  choose_order, enter_analysis, enter_job, enter_pressure, reenter_figure, with_figure,
+  Figure, choose_order, enter_analysis, enter_job, enter_mix, enter_pressure, reenter_figure,
+  with_figure,
 }
 import ./fill_log { Fill }
 import ./gas { Mix, Pressure, parse_pressure }
@@ -14,10 +15,14 @@ import ./panel { Panel }
 import ./plan { Plan, make_plan }
 import ./worksheet
 
+// What the console knows to have become of the cylinder since the job's pressure and mix were
+// given.
+type Progress = as_entered | bleeding_to(Pressure) | finished
+
 type Session {
   job: Job,
-  plan: Plan?,         // The one that was last shown, until it has been logged.
-  bled_to: Pressure?,  // Where that plan's bleed-down ends, if it has one. Logging keeps this.
+  plan: Plan?,  // The one that was last shown, until it has been logged.
+  progress: Progress,
 }
   // A plan never outlives the figures that it was made for.
   claim if @plan is some(plan) { plan.job == @job }
@@ -64,13 +69,13 @@ pub fn run(log: Path, panel: Panel) -> Bool {
 
   // Until then, the old pressure isn't offered as a default.
   claim before entry.ask_for(_, question, default) {
-    if question == entry.Figure.pressure.question and default is not none { is_gauge_read() }
+    if question == Figure.pressure.question and default is not none { is_gauge_read() }
   }
 
   // After a finished fill, saved or not, the same goes for both the pressure and the mix.
   claim before make_plan(job) { is_cylinder_read() and is_last_mix(job.mix) }
   claim before entry.ask_for(_, question, default) {
-    is_reading = question == entry.Figure.pressure.question or question == entry.Figure.mix.question
+    is_reading = question == Figure.pressure.question or question == Figure.mix.question
     if is_reading and default is not none { is_cylinder_read() }
   }
 
@@ -83,7 +88,8 @@ pub fn run(log: Path, panel: Panel) -> Bool {
     }
 
     invariant is_log_sound == fill_log.append never failed
-    invariant (session.bled_to is none) == is_gauge_read()
+    invariant if session.progress is :as_entered { is_gauge_read() }
+    invariant session.progress is :finished or is_cylinder_read()
     invariant is_last_reading(session.job.pressure) and is_last_mix(session.job.mix)
 
     Console.print("")
@@ -102,14 +108,10 @@ pub fn run(log: Path, panel: Panel) -> Bool {
           continue
         }
 
-        if figure is :pressure {
-          session = planned(changed)
-        } else {
-          session.replan(edit dialog, changed)
-        }
+        session.replan(edit dialog, changed, given: figure)
       }
       // `replan` asks for it, with no default.
-      :ask(:pressure) if session.bled_to is not none => session.replan(edit dialog, job)
+      :ask(figure) if is_stale(session.progress, figure) => session.replan(edit dialog, job)
       :ask(figure) => {
         changed = reenter_figure(edit dialog, job, figure)
         session.replan(edit dialog, changed)
@@ -157,6 +159,7 @@ fn Session.log_fill(edit self, edit dialog: Dialog, log: Path) {
 
   cylinder = dialog.ask("Cylinder's name or serial number:")
   fill = Fill { plan, cylinder, analysed: enter_analysis(edit dialog), finished: Clock.now() }
+  @progress = :finished
   if fill.is_off_target() {
     Console.print("WARNING: the analysed mix isn't within {@job.tolerance} of {@job.target}.")
   }
@@ -178,26 +181,46 @@ fn Session.log_fill(edit self, edit dialog: Dialog, log: Path) {
   Console.print("The fill is logged.")
 }
 
-// After a yes to a bleed-down, the gas may or may not be gone, so this first asks what's left.
-fn Session.replan(edit self, edit dialog: Dialog, job: Job) {
-  var pressure = job.pressure
-  if @bled_to is some(kept) {
+// Whether the job's figure may no longer be the cylinder's. After a yes to a bleed-down, the gas
+// may or may not be gone.
+table is_stale(progress: Progress, figure: Figure) -> Bool {
+  :bleeding_to(_) | :pressure         => true
+  :finished       | :pressure or :mix => true
+  _               | _                 => false
+}
+
+// First asks for each stale figure, apart from one that the command has just `given`.
+fn Session.replan(edit self, edit dialog: Dialog, job: Job, given: Figure? = none) {
+  asks_pressure = is_stale(@progress, :pressure) and given != :pressure
+  asks_mix = is_stale(@progress, :mix) and given != :mix
+  if @progress is :finished {
+    Console.print("That fill is finished, so read the gauge and analyse the cylinder again.")
+  } else if @progress is :bleeding_to(kept) and asks_pressure {
     Console.print(
       "You agreed to bleed down from {@job.pressure} to {kept} bar, so read the gauge again."
     )
-    pressure = enter_pressure(edit dialog)
   }
 
-  self = planned(Job { ..job, pressure })
+  pressure = if asks_pressure { enter_pressure(edit dialog) } else { job.pressure }
+  mix = if asks_mix { enter_mix(edit dialog) } else { job.mix }
+  self = planned(Job { ..job, pressure, mix })
 }
 
-// Takes the job's pressure on trust, so use `replan` unless the blender has just given it.
+// Takes the job's pressure and mix on trust, so use `replan` unless the blender has just given
+// both.
 fn planned(job: Job) -> Session {
-  claim if succeeds { (result.bled_to is not none) == confirm returned true }
+  claim if succeeds {
+    (result.progress is :bleeding_to(_)) == confirm returned true
+  }
 
   plan = propose_plan(job)
-  bled_to = if plan is some(shown) and shown.bleed() > 0 { some(shown.kept) } else { none }
-  Session { job, plan, bled_to }
+  progress: Progress = if plan is some(shown) and shown.bleed() > 0 {
+    :bleeding_to(shown.kept)
+  } else {
+    :as_entered
+  }
+
+  Session { job, plan, progress }
 }
 
 // Shows the job's plan and returns it, unless there is none or the blender declines its bleed-down.
