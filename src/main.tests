@@ -1169,6 +1169,47 @@ test "the skip figure is refused, asked for and listed like the others" with sce
   })
 }
 
+test "air that goes into pure oxygen has a warning, whether a skip or a supply is why"
+    with scenarios {
+  input = "199\n100/0\n200\n100/0\n\n\n100\n1\nskip 0\npressure 100\noxygen 199\nlog\nA\n\n"
+  expected = """
+    1. Add air to 200.0 bar (+1.0), giving 99.6/0.0
+       WARNING: step 1 adds nitrogen, and the target has none.
+    Skipped: 1.0 bar of oxygen.
+    Result: 200.0 bar of 99.6/0.0. Analyse it before use.
+    1. Add oxygen to 200.0 bar (+1.0), giving 100.0/0.0
+    Result: 200.0 bar of 100.0/0.0. Analyse it before use.
+    1. Add oxygen to 200.0 bar (+100.0), giving 100.0/0.0
+    Result: 200.0 bar of 100.0/0.0. Analyse it before use.
+    1. Add oxygen to 199.0 bar (+99.0), giving 100.0/0.0
+    2. Add air to 200.0 bar (+1.0), giving 99.6/0.0
+       WARNING: step 2 adds nitrogen, and the target has none.
+    Result: 200.0 bar of 99.6/0.0. Analyse it before use.
+    """
+  with_tool(() => {
+    expect plans_in(output_for(input, "--skip 3")).join("\n") == expected
+    expect logged_gases() == "0.0|0.0|99.0|1.0|0.0|99.6/0.0|"
+  })
+}
+
+test "helium that goes into nitrox has a warning, after the one about oxygen" with scenarios {
+  input = "160\n35.5/0\n200\n32/0\n\n\n35\n1\ntarget 32/0.5\n"
+  expected = """
+    1. Add helium to 161.0 bar (+1.0), giving 35.3/0.6
+       WARNING: oxygen is above the equipment's 35.0% limit in step 1.
+       WARNING: step 1 adds helium, and the target has none.
+    2. Add air to 200.0 bar (+39.0), giving 32.5/0.5
+       WARNING: oxygen is above the equipment's 35.0% limit in step 2.
+    Result: 200.0 bar of 32.5/0.5. Analyse it before use.
+    1. Add helium to 161.0 bar (+1.0), giving 35.3/0.6
+       WARNING: oxygen is above the equipment's 35.0% limit in step 1.
+    2. Add air to 200.0 bar (+39.0), giving 32.5/0.5
+       WARNING: oxygen is above the equipment's 35.0% limit in step 2.
+    Result: 200.0 bar of 32.5/0.5. Analyse it before use.
+    """
+  with_tool(() => { expect plans_in(output_for(input)).join("\n") == expected })
+}
+
 type Move =
   | pressure
   | ask_pressure
