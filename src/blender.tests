@@ -44,6 +44,17 @@ fn Cylinder.bleed_to(edit self, job: Job, pressure: Int) -> Bool {
   is_too_rich
 }
 
+fn Cylinder.nitrogen(self) -> Int { @pressure * 1000 - @oxygen - @helium }
+
+// Returns the gases that the target lacks, and of which there's now more than there was.
+fn Cylinder.unwanted_since(self, job: Job, earlier: Cylinder) -> List<Text> {
+  target = Cylinder { pressure: 1, oxygen: job.target.oxygen.units, helium: job.target.helium.units }
+  var gases = List<Text>()
+  if target.helium == 0 and @helium > earlier.helium { gases.push("helium") }
+  if target.nitrogen() == 0 and @nitrogen() > earlier.nitrogen() { gases.push("nitrogen") }
+  gases
+}
+
 // Adds a tenth of a bar at a time, and returns whether the mix was ever too rich.
 fn Cylinder.add_to(edit self, job: Job, gas: Str, pressure: Int) -> Bool {
   expect @pressure < pressure <= job.working_pressure.units
@@ -90,6 +101,7 @@ pub fn follow(job: Job, lines: [Text]) -> Cylinder {
     (_, gas_to_add) = work.cut_text(". Add ")
     pressure = to_tenths(rest.cut(' ').0)
     change = from_tenths((pressure - cylinder.pressure).abs())
+    earlier = cylinder
     var is_too_rich = false
     if gas_to_add is some(gas) {
       is_too_rich = cylinder.add_to(job, gas, pressure)
@@ -105,6 +117,10 @@ pub fn follow(job: Job, lines: [Text]) -> Cylinder {
       cylinder.was_too_rich = true
       limit = from_tenths(job.oxygen_limit.units)
       happened.push("   WARNING: oxygen is above the equipment's {limit}% limit in step {number}.")
+    }
+
+    for gas in cylinder.unwanted_since(job, earlier) {
+      happened.push("   WARNING: step {number} adds {gas}, and the target has none.")
     }
   }
 

@@ -2,7 +2,7 @@
 import ./advice { best_order, better_order, saving_from_supplies }
 import ./charge { Charge }
 import ./gas { Mix, Pressure, Supply }
-import ./instructions { Instruction, instructions_for }
+import ./instructions { Instruction, Work, instructions_for }
 import ./job { Job }
 import ./oxygen { is_bleed_too_rich }
 import ./panel { Panel }
@@ -133,9 +133,24 @@ fn describe_skipped(plan: Plan) -> List<Text> {
     .map(step => "Skipped: {step.skipped} bar of {plan.job.panel.name_of(step.gas)}.")
 }
 
+spec fn nitrogen_in(mix: Mix) -> Int { 1000 - mix.oxygen.units - mix.helium.units }
+
+// The lines that a step has for bringing in what the target lacks.
+spec fn unwanted_lines(job: Job, number: Int, work: Work) -> [Text] {
+  :add(gas) = work else return []
+  added = job.panel.mix_of(gas)
+  adds_helium = added.helium > 0 and job.target.helium == 0
+  adds_nitrogen = nitrogen_in(added) > 0 and nitrogen_in(job.target) == 0
+  helium = "   WARNING: step {number} adds helium, and the target has none."
+  nitrogen = "   WARNING: step {number} adds nitrogen, and the target has none."
+  (if adds_helium { [helium] } else { [] }) + (if adds_nitrogen { [nitrogen] } else { [] })
+}
+
 fn describe_step(plan: Plan, number: Int, instruction: Instruction) -> List<Text> {
-  // It gives the gas and the pressure to reach, and then its warning if it has one.
-  claim result.size == if instruction.has_warning { 2 } else { 1 }
+  // It gives the gas and the pressure to reach, then any oxygen warning, and then any of a gas that
+  // the target lacks.
+  spec rest = if instruction.has_warning { 2 } else { 1 }
+  claim result.size >= rest and result[rest..] == unwanted_lines(plan.job, number, instruction.work)
   claim result[0].starts_with(match instruction.work {
     :bleed => "{number}. Bleed down to {instruction.to} bar"
     :add(gas) => "{number}. Add {plan.job.panel.name_of(gas)} to {instruction.to} bar"

@@ -95,6 +95,22 @@ test "a blender whose supplies are only just enough can follow the lines" (blend
   expect make_plan(job).bleed().units <= blend.bled
 }
 
+test "a target that lacks helium or nitrogen has a warning for each step that adds it" (
+  blend: Blend,
+  skip: SkipPressure,
+) {
+  job = with_skip(blend.job_with_least_supplies(), skip)
+  oxygen = job.target.oxygen
+  for target in [
+    Mix { oxygen, helium: 0 },
+    Mix { oxygen, helium: 100 - oxygen },
+    Mix { oxygen: 100, helium: 0 },
+  ] {
+    // Any mix is near enough, so the supplies decide which gases go in.
+    follow_worksheet(Job { ..job, target, tolerance: 100 })
+  }
+}
+
 test "each skipped gas has a line just before the result, in the chosen order" {
   job = with_skip(top_up(230, "21/35", "21/35", 232), 3)
   expect describe_steps(make_plan(job)) == [
