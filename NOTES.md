@@ -24,6 +24,7 @@ None.
 14. With `skip` at 0, I get the plan that the search chose, unchanged.
 15. Once a fill is finished, I'm shown no other plan until I've given both the pressure and the mix
     again, and that plan starts from them.
+16. I'm warned of exactly those steps that add helium or nitrogen when the target has none.
 
 ## Other rules
 - Of the plans that bleed the least, the closest in helium is chosen, then the closest in oxygen,
@@ -46,8 +47,8 @@ None.
   warning.
 - The warning of a cylinder above its working pressure comes first after the job's figures, plan or
   no plan. At exactly the working pressure there's none.
-- A warning doesn't stop a plan from being shown or logged. The log notes those about oxygen and the
-  analysis, but not the one about the working pressure.
+- A warning doesn't stop a plan from being shown or logged. The log only notes those about oxygen
+  and the analysis.
 - A bleed-down needs a yes or a no. After a no, there's no plan to log.
 - A bad answer is asked for again, even from a pipe. A bad value in a command changes nothing.
 - `new` keeps the panel's five figures and nothing else, since the next cylinder's oxygen limit may

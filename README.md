@@ -3,8 +3,9 @@
 Plans the helium, oxygen and air or nitrox that top up a partly full diving cylinder, and prints the
 pressure to reach at each step. If your supplies can't reach the target from what's in the cylinder,
 it offers the smallest bleed-down that makes it reachable. It warns of a cylinder that's above its
-working pressure, and of each step in which the cylinder's mix has too much oxygen for your
-equipment. It also keeps a log of finished fills.
+working pressure, of each step in which the cylinder's mix has too much oxygen for your equipment,
+and of each that adds helium or nitrogen when the target has none. It also keeps a log of finished
+fills.
 
 It treats the gases as ideal and at one temperature. **Analyse every fill before it's used.**
 
@@ -98,10 +99,12 @@ supply. The mixes, the warnings and the log are those of the steps that you're g
 - **You state the tolerance.** It's in percentage points, is the same for oxygen and helium,
   includes its ends, and is 0.5 unless you change it.
 - **A bleed-down is the smallest, with no margin.** So its plan can be at the very edge of the
-  tolerance, as the example's 35.5% helium is, and the real mix can be outside it. It may even put a
-  little helium in nitrox: 150 bar of 50/0 becomes 32.5/0.5 for 200 bar of 32/0. A tighter tolerance
-  brings the plan closer.
+  tolerance, as the example's 35.5% helium is, and the real mix can be outside it. A tighter
+  tolerance brings the plan closer.
 - **Skipping has no margin either,** so it can take the plan to the very edge of the tolerance.
+- **A plan may add a gas that the target doesn't have,** within the tolerance. 160 bar of 35.5/0
+  gets helium on its way to 200 bar of 32/0, and a skip or a short supply can put air into pure
+  oxygen. That step has a warning, which isn't logged.
 - **The oxygen limit is on the cylinder's mix,** and is 40% unless you change it. Pure oxygen that
   passes through the whip and the valve isn't warned of.
 - **A fill can get a second row in the log,** from `plan` and then `log`, or from a retry after a
@@ -149,6 +152,8 @@ That this advice is printed, with the right order and amounts, is only tested.
   to reach. Following those lines in turn gives the planned fill.
 - A step has an oxygen warning exactly when the cylinder's mix is above the limit at some tenth of a
   bar in it, including its start. For a bleed-down, that's the mix that's bled off.
+- A step has a warning of helium or nitrogen exactly when it adds that gas and the target has none.
+  It comes after any oxygen warning.
 - You're asked about every bleed-down, with the pressure to bleed to, before any step is printed. A
   yes gets you the steps, and a no doesn't.
 

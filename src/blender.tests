@@ -48,7 +48,12 @@ fn Cylinder.nitrogen(self) -> Int { @pressure * 1000 - @oxygen - @helium }
 
 // Returns the gases that the target lacks, and of which there's now more than there was.
 fn Cylinder.unwanted_since(self, job: Job, earlier: Cylinder) -> List<Text> {
-  target = Cylinder { pressure: 1, oxygen: job.target.oxygen.units, helium: job.target.helium.units }
+  target = Cylinder {
+    pressure: 1,
+    oxygen: job.target.oxygen.units,
+    helium: job.target.helium.units,
+  }
+
   var gases = List<Text>()
   if target.helium == 0 and @helium > earlier.helium { gases.push("helium") }
   if target.nitrogen() == 0 and @nitrogen() > earlier.nitrogen() { gases.push("nitrogen") }

@@ -167,7 +167,22 @@ fn describe_step(plan: Plan, number: Int, instruction: Instruction) -> List<Text
     }
   }
 
-  if has_warning { [line, "   {warning(plan, "step {number}")}"] } else { [line] }
+  var lines: List<Text> = [line]
+  if has_warning { lines.push("   {warning(plan, "step {number}")}") }
+  if unwanted_gas(work, plan.job.target) is some(name) {
+    lines.push("   WARNING: step {number} adds {name}, and the target has none.")
+  }
+
+  lines
+}
+
+// Names the gas that the work brings in, if the target has none of it.
+fn unwanted_gas(work: Work, target: Mix) -> Str? {
+  match work {
+    :add(:helium) if target.helium == 0 => "helium"
+    :add(:topup) if target.oxygen + target.helium == 100 => "nitrogen"
+    else => none
+  }
 }
 
 pub fn final_mix(plan: Plan) -> Mix { mix_at(plan, plan.job.fill_pressure) }

@@ -27,6 +27,7 @@ test "a bleed-down is the first step, and a warning follows its own step" {
     "   WARNING: oxygen is above the equipment's 40.0% limit in step 1.",
     "2. Add helium to 81.0 bar (+1.0), giving 49.4/1.2",
     "   WARNING: oxygen is above the equipment's 40.0% limit in step 2.",
+    "   WARNING: step 2 adds helium, and the target has none.",
     "3. Add air to 200.0 bar (+119.0), giving 32.5/0.5",
     "   WARNING: oxygen is above the equipment's 40.0% limit in step 3.",
     "Result: 200.0 bar of 32.5/0.5. Analyse it before use.",
