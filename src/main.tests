@@ -1047,6 +1047,26 @@ test "fuller supplies may save all, some or none of a bleed-down" with scenarios
   })
 }
 
+test "a tolerance of 0 says what 0.1 would save, and no other tolerance does" with scenarios {
+  input = "200\n18/45\n232\n18/45\n\n0\n\n1\nn\ntolerance 0.1\ntarget 21/35\nn\n"
+  expected = """
+    The target can't be reached from what's in the cylinder.
+    The smallest bleed-down is 126.0 bar, from 200.0 to 74.0 bar.
+    A tolerance of 0.1 would save 126.0 bar of that.
+    Bleed down to 74.0 bar? [y/n]
+    No plan: the bleed-down was declined.
+    1. Add helium to 214.4 bar (+14.4), giving 16.8/48.7
+    2. Add oxygen to 217.0 bar (+2.6), giving 17.8/48.1
+    3. Add air to 232.0 bar (+15.0), giving 18.0/45.0
+    Result: 232.0 bar of 18.0/45.0. Analyse it before use.
+    The target can't be reached from what's in the cylinder.
+    The smallest bleed-down is 19.1 bar, from 200.0 to 180.9 bar.
+    Bleed down to 180.9 bar? [y/n]
+    No plan: the bleed-down was declined.
+    """
+  with_tool(() => { expect plans_in(output_for(input)).join("\n") == expected })
+}
+
 // Returns the cells that skipping can change, in the log's only row.
 fn logged_gases() -> Text {
   ["bled_bar", "helium_bar", "oxygen_bar", "air_bar", "nitrox_bar", "planned_mix", "warnings"]
