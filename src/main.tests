@@ -411,6 +411,13 @@ fn offer_of_bleed(job: Job, bled: Int) -> List<Text> {
     "The smallest bleed-down is {from_tenths(bled)} bar, from {job.pressure} to {kept} bar.",
   ]
 
+  if job.tolerance == 0 {
+    saved = bled - make_plan(Job { ..job, tolerance: 0.1 }).bleed().units
+    if saved > 0 {
+      lines.push("A tolerance of 0.1 would save {from_tenths(saved)} bar of that.")
+    }
+  }
+
   if job.mix.oxygen > job.oxygen_limit {
     lines.push(
       "WARNING: oxygen is above the equipment's {job.oxygen_limit}% limit in the gas to be bled."

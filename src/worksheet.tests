@@ -1,5 +1,5 @@
 import ./blender { follow, from_tenths, gas_names }
-import ./gas { SkipPressure }
+import ./gas { Percent, SkipPressure }
 import ./job { Order }
 import ./panel { Panel }
 import ./plan { make_plan }
@@ -172,7 +172,7 @@ test "a blender is told of every skipped gas and gets the fill, for any blend" (
 // Returns the tenths of a bar that the slow search would bleed.
 fn model_bleed(job: Job) -> Int? { job.pressure.units - (try best_recipe(job)).kept.units }
 
-// Returns the lines about fuller supplies and other orders, by trying each of them.
+// Returns the lines about fuller supplies, other orders and a tolerance of 0.1, by trying each.
 fn model_advice(job: Job) -> List<Text> {
   full = model_bleed(Job { ..job, panel: Panel { topup: job.panel.topup } }) else return []
   others = Order.all.map(order => Job { ..job, order }).filter_map(other => {
@@ -198,6 +198,12 @@ fn model_advice(job: Job) -> List<Text> {
     lines.push("The order {name} would save {from_tenths(bleed - least)} bar of that.")
   }
 
+  if job.tolerance == 0
+      and model_bleed(Job { ..job, tolerance: 0.1 }) is some(less)
+      and less < bleed {
+    lines.push("A tolerance of 0.1 would save {from_tenths(bleed - less)} bar of that.")
+  }
+
   lines
 }
 
@@ -211,6 +217,28 @@ fn advice_for(job: Job) -> List<Text> {
 
 test "the advice is what trying every order and fuller supplies would give" (small: SmallJob) {
   expect advice_for(small.job()) == model_advice(small.job())
+}
+
+// In tenths of a point.
+type Drift = Int where 0 <= it <= 4
+
+// Few targets can be made exactly, so this one is the top-up gas, half oxygen, or oxygen.
+test "the advice at a tolerance of 0 is what trying 0.1 would give" (
+  small: SmallJob,
+  drift: Drift,
+) {
+  job = small.job()
+  topup = job.panel.topup.units
+  for oxygen in [topup, (topup + 1000) / 2, 1000] {
+    near = Job {
+      ..job,
+      mix: Mix { oxygen: Percent.units(oxygen - drift), helium: 0 },
+      target: Mix { oxygen: Percent.units(oxygen), helium: 0 },
+      tolerance: 0,
+    }
+
+    expect advice_for(near) == model_advice(near)
+  }
 }
 
 test "the skip figure changes neither the advice nor the job's figures" (
