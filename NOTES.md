@@ -37,8 +37,9 @@ None.
 - The top-up gas is "air" at 21%. Otherwise it's named as in "32.0% nitrox", in the menus and the
   log too.
 - The `Supplies:` line is shown when any supply isn't `any`. That word can be typed in capitals.
-- The savings come straight after the smallest bleed-down, before its oxygen warning. One that saves
-  nothing isn't shown. Of the orders that bleed the least, the first in the numbered list is named.
+- The savings come straight after the smallest bleed-down, before its oxygen warning: fuller
+  supplies, another order, and then a tolerance of 0.1 in place of 0. One that saves nothing isn't
+  shown. Of the orders that bleed the least, the first in the numbered list is named.
 - The supplies are only blamed for no plan if there'd be one with every supply at `any`.
 - A figure that's finer than a tenth is refused, not rounded. A mix needs both of its numbers.
 - A fill pressure above the working pressure can be entered, but has no plan. A cylinder that's

@@ -101,6 +101,8 @@ supply. The mixes, the warnings and the log are those of the steps that you're g
 - **A bleed-down is the smallest, with no margin.** So its plan can be at the very edge of the
   tolerance, as the example's 35.5% helium is, and the real mix can be outside it. A tighter
   tolerance brings the plan closer.
+- **A tolerance of 0 can bleed off far more,** just so that whole tenths come out exact. The console
+  then says what 0.1 would save.
 - **Skipping has no margin either,** so it can take the plan to the very edge of the tolerance.
 - **A plan may add a gas that the target doesn't have,** within the tolerance. 160 bar of 35.5/0
   gets helium on its way to 200 bar of 32/0, and a skip or a short supply can put air into pure
@@ -139,6 +141,8 @@ not while the console asks, advises, prints or logs.
 **The advice**
 - The supplies are the reason for no plan exactly when there'd be one with every supply at `any`.
 - The saving from fuller supplies is just what the plan with every supply at `any` would save.
+- At a tolerance of 0, the saving from 0.1 is just what the plan at 0.1 would save, with the same
+  panel and order. At any other tolerance there's no such saving.
 - An order is found whenever one would bleed less than yours, or has a plan where yours has none.
   It's the one that bleeds the least, and on a tie the first in the list.
 - With the same figures, that order has a plan, which bleeds just what was promised.

@@ -1,8 +1,10 @@
-// Finds what fuller supplies or another fill order would do for a job.
-import ./gas { Bar, Pressure }
+// Finds what fuller supplies, another fill order or some tolerance would do for a job.
+import ./gas { Bar, Pressure, Share }
 import ./job { Job, Order }
 import ./plan { Plan, smallest_bleed }
 import ./recipe { can_blend, find_recipe }
+
+pub const least_tolerance: Share = 0.1
 
 pub data Suggestion { order: Order, bleed: Pressure }
 
@@ -60,6 +62,24 @@ pub fn saving_from_supplies(plan: Plan) -> Bar {
   proof full_supplies_bleed_least(plan.job, plan.job.order)
   bleed =
     smallest_bleed(plan.job.with_full_supplies()) else panic("full supplies can follow any plan")
+  plan.bleed() - bleed
+}
+
+// Returns how much less would be bled at the least tolerance, if the job allows none.
+pub fn saving_from_tolerance(plan: Plan) -> Bar {
+  claim never panics
+  claim if plan.job.tolerance == 0 {
+    smallest_bleed(Job { ..plan.job, tolerance: 0.1 }) is some(bleed)
+      and result == plan.bleed() - bleed
+  } else {
+    result == 0
+  }
+
+  if plan.job.tolerance > 0 { return 0 }
+
+  looser = Job { ..plan.job, tolerance: least_tolerance }
+  prove if find_recipe(plan.job) is some(found) { found.is_right_for(looser) }
+  bleed = smallest_bleed(looser) else panic("an exact plan is within any tolerance")
   plan.bleed() - bleed
 }
 

@@ -1,5 +1,7 @@
 // Puts a job and its plan into the lines that the blender reads.
-import ./advice { best_order, better_order, saving_from_supplies }
+import ./advice {
+  best_order, better_order, least_tolerance, saving_from_supplies, saving_from_tolerance,
+}
 import ./charge { Charge }
 import ./gas { Mix, Pressure, Supply }
 import ./instructions { Instruction, Work, instructions_for }
@@ -64,7 +66,9 @@ pub fn describe_bleed(plan: Plan) -> List<Text> {
 
 fn describe_savings(plan: Plan) -> List<Text> {
   claim every line in result {
-    line.starts_with("Fuller supplies") or line.starts_with("The order")
+    line.starts_with("Fuller supplies")
+      or line.starts_with("The order")
+      or line.starts_with("A tolerance")
   }
 
   var lines = List<Text>()
@@ -76,6 +80,11 @@ fn describe_savings(plan: Plan) -> List<Text> {
   if better_order(plan) is some(better) {
     name = better.order.name_on(plan.job.panel)
     lines.push("The order {name} would save {plan.bleed() - better.bleed} bar of that.")
+  }
+
+  looser_saving = saving_from_tolerance(plan)
+  if looser_saving > 0 {
+    lines.push("A tolerance of {least_tolerance} would save {looser_saving} bar of that.")
   }
 
   lines

@@ -219,6 +219,18 @@ test "the advice is what trying every order and fuller supplies would give" (sma
   expect advice_for(small.job()) == model_advice(small.job())
 }
 
+test "what a tolerance would save comes after the other savings, and before the warning" {
+  panel = Panel { topup: 40, oxygen: :up_to(140) }
+  job = Job { ..top_up(150, "30/30", "50/25", 200), tolerance: 0, oxygen_limit: 25, panel }
+  expect describe_bleed(make_plan(job))[1..] == [
+    "The smallest bleed-down is 115.0 bar, from 150.0 to 35.0 bar.",
+    "Fuller supplies would save 90.0 bar of that.",
+    "The order oxygen, helium, 40.0% nitrox would save 39.0 bar of that.",
+    "A tolerance of 0.1 would save 1.0 bar of that.",
+    "WARNING: oxygen is above the equipment's 25.0% limit in the gas to be bled.",
+  ]
+}
+
 // In tenths of a point.
 type Drift = Int where 0 <= it <= 4
 
