@@ -778,6 +778,54 @@ test "a fill follows the log's columns after one has been added" with scenarios 
   })
 }
 
+const old_header =
+  "time,cylinder,working_bar,start_bar,start_mix,bled_bar,helium_bar,oxygen_bar,air_bar,order,"
+    + "fill_bar,target_mix,tolerance,planned_mix,analysed_mix,oxygen_limit,warnings"
+
+// The answers that fill an empty cylinder with air and log it, and the older columns that they
+// give.
+const log_air = "0\n21/0\n200\n21/0\n\n\n\n\nlog\nA\n\n"
+
+const air_values =
+  `A,200.0,0.0,21.0/0.0,0.0,0.0,0.0,200.0,"helium, oxygen, air",200.0,21.0/0.0,0.5,21.0/0.0,,40.0,`
+
+test "a log with an inch mark in its header, or lines that end in CR, gets the fill"
+    with scenarios {
+  // The header's last columns before and after, the values under them, and the end of each line.
+  (had, has, values, end) = each(
+    (`,nitrox_bar,size 7"`, `,nitrox_bar,size 7"`, ",0.0,", "\n"),
+    (`,size 7"`, `,size 7",nitrox_bar`, ",,0.0", "\n"),
+    (",nitrox_bar", ",nitrox_bar", ",0.0", "\r"),
+    ("", ",nitrox_bar", ",0.0", "\r"),
+  )
+
+  earlier = "{end}2027-01-05T09:30:00Z,{air_values}{end}"
+  with_tool(() => {
+    write_file("fills.csv", "{old_header}{had}{earlier}")
+    expect output_for(log_air).contains("The fill is logged.")
+    log = read_file("fills.csv") else panic("the log is still there")
+    row = log.strip_prefix("{old_header}{has}{earlier}") else panic("an earlier byte was changed")
+    expect row.cut(',').1 == "{air_values}{values}{end}"
+  })
+}
+
+// Returns why a fill isn't logged in this file, which has to be left alone.
+fn refusal_of(contents: [u8]) -> Text {
+  write_file("fills.csv", contents)
+  finished = run_command("", log_air)
+  expect finished.exit_code == 1 and not finished.stdout.contains("The fill is logged.")
+  expect read_file_bytes("fills.csv") == copy contents
+  finished.stderr.lines()[0]
+    .trim_prefix("trimix: the fill wasn't logged: the first row of fills.csv ")
+}
+
+test "a header with a quote left open isn't said to lack a column" with scenarios {
+  rows = each("", "\n", "\n2027-01-05T09:30:00Z,{air_values}\n")
+  with_tool(() => {
+    expect refusal_of("{old_header},\"size 7{rows}") == "has a quote that isn't closed on its line"
+  })
+}
+
 test "a header that was torn is finished before the next fill" with scenarios {
   with_tool(() => {
     write_file("fills.csv", "time,cyli")
@@ -840,8 +888,6 @@ test "a bad value for the panel is refused by its option's name" with scenarios 
 }
 
 test "nitrox is named and logged as nitrox, in an older log too, and new keeps it" with scenarios {
-  header = "time,cylinder,working_bar,start_bar,start_mix,bled_bar,helium_bar,oxygen_bar,air_bar,"
-    + "order,fill_bar,target_mix,tolerance,planned_mix,analysed_mix,oxygen_limit,warnings"
   old_row = "2027-01-05T09:30:00Z,Twin 12,232.0,150.0,10.0/70.0,32.4,0.0,16.4,98.0,"
     + `"helium, oxygen, air",232.0,21.0/35.0,0.5,21.0/35.5,21.1/35.3,40.0,`
   menu = """
@@ -854,7 +900,7 @@ test "nitrox is named and logged as nitrox, in an older log too, and new keeps i
     Fill order [1]:
     """
   with_tool(() => {
-    write_file("fills.csv", "{header}\n{old_row}\n")
+    write_file("fills.csv", "{old_header}\n{old_row}\n")
     output = output_for(
       "50\n21/35\n232\n21/35\n\n\n\n1\nlog\nTwin 12\n21.1/34.8\n"
         + "new\n60\n21/0\n232\n21/0\n\n\n\n1\ntopup 21\nlog\nStage 7\n\n",
@@ -875,7 +921,7 @@ test "nitrox is named and logged as nitrox, in an older log too, and new keeps i
     ]
 
     log = read_file("fills.csv") else panic("the log is still there")
-    expect log.starts_with("{header},nitrox_bar\n{old_row}\n")
+    expect log.starts_with("{old_header},nitrox_bar\n{old_row}\n")
     expect csv.rows(log, ',')[2..].map(row => [row[8], row[17], row[9]].join("|"))
       == ["0.0|117.8|helium, oxygen, 32.0% nitrox", "172.0|0.0|helium, oxygen, air"]
   })
