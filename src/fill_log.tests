@@ -66,9 +66,11 @@ test "a row that was torn at any byte doesn't take the next fill with it"
 // What gives a CSV file its shape.
 table Piece | text: Str {
   word      | "a"
+  space     | " "
   comma     | ","
   quote     | "\""
   lf        | "\n"
+  cr        | "\r"
   crlf      | "\r\n"
 }
 
@@ -84,11 +86,11 @@ fn last_row(text: Str) -> Text {
     place = match (place, char) {
       (:quoted, '"') => :after_quote
       (:quoted, _) | (:cell_start | :after_quote, '"') => :quoted
-      (_, ',' | '\n') => :cell_start
+      (_, ',' | '\r' | '\n') => :cell_start
       else => :unquoted
     }
 
-    if char == '\n' and place is :cell_start { last = replace(edit row, "") }
+    if char is '\r' | '\n' and place is :cell_start { last = replace(edit row, "") }
   }
 
   last
@@ -151,6 +153,55 @@ test "however the columns are edited, each value is under its own name or nothin
   } else {
     expect append("log", fill) fails NotALog { .. }
     expect io.read_text("log") == before
+  }
+}
+
+// A column of the blender's own: where it goes, its name, and what's under it in an earlier row.
+data OwnColumn { at: Column, name: Pieces, note: Pieces, is_quoted: Bool }
+type OwnColumns = List<OwnColumn> where it.size <= 3
+
+// Writes a cell as a person might, who only puts it in quotes if they have to or like to.
+fn written(text: Str, likes_quotes: Bool) -> Text {
+  needs_quotes = text.starts_with("\"") or text.has(',') or text.has('\r') or text.has('\n')
+  if needs_quotes or likes_quotes { "\"{text.replace("\"", "\"\"")}\"" } else { text }
+}
+
+test "a log that has every column gets the fill under them, however it's written" (
+  own_columns: OwnColumns,
+  is_older: Bool,
+  likes_quotes: Bool,
+  has_last_end: Bool,
+) with Fs, Disk, FileInfo, FileControl = FakeDisk.new() {
+  fill = fill_of(with_nitrox(top_up(15, "50/10", "32/20", 20), 25), "A", parse_mix("32.1/19.9"))
+  append("new", fill)
+  [names, values] = csv.rows(io.read_text("new"), ',') else panic("a header and a row")
+
+  var header = names.map(name => written(name, likes_quotes))
+  var earlier = values.map(value => written(value, likes_quotes))
+  var row = values.map(value => written(value, false))
+  if is_older {
+    header.truncate(names.size - 1)
+    earlier.truncate(names.size - 1)
+  }
+
+  for column in own_columns {
+    at = column.at % (header.size + 1)
+    header.insert(at, written(column.name.map(piece => piece.text).join(""), column.is_quoted))
+    earlier.insert(at, written(column.note.map(piece => piece.text).join(""), column.is_quoted))
+    row.insert(at, "")
+  }
+
+  for start in ["", "\u{feff}"] {
+    for (end, new_end) in [("\n", "\n"), ("\r\n", "\n"), ("\r", "\r")] {
+      rest = "{end}{earlier.join(",")}{if has_last_end { end } else { "" }}"
+      io.save("log", "{start}{header.join(",")}{rest}")
+      append("log", fill)
+      append("log", fill)
+      expect io.read_text("log")
+        == "{start}{header.join(",")}{if is_older { ",nitrox_bar" } else { "" }}{rest}"
+          + (if has_last_end { "" } else { new_end })
+          + "{row.join(",")}{new_end}".repeat(2)
+    }
   }
 }
 

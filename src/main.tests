@@ -826,6 +826,31 @@ test "a header with a quote left open isn't said to lack a column" with scenario
   })
 }
 
+test "a log is only said to lack a column that it does lack" with scenarios {
+  names = old_header.split(',').list()
+  lacking = names[each(0..names.size)]
+  header = names.filter(name => name != lacking).join(",") + each("", `,size 7"`, `,"A" grade`)
+  end = each("\n", "\r")
+  with_tool(() => {
+    expect refusal_of("{header}{end}") == "has no column called {lacking}"
+  })
+}
+
+test "a log that has every column, but in another format, is told so" with scenarios {
+  run_together = "but not by itself between commas"
+  (contents, reason) = each(
+    (concat([old_header.replace(",", ";")]), "has time, {run_together}"),
+    (concat([old_header.replace(",", "\t")]), "has time, {run_together}"),
+    (concat([old_header.replace(",", ", ")]), "has cylinder, {run_together}"),
+    (concat(["\"{old_header.replace(",", "\";\"")}\""]), "has time, {run_together}"),
+    (concat(["\"{old_header}\""]), "has time, {run_together}"),
+    (concat([[0xff, 0xfe], old_header.bytes.flat_map(byte => [byte, 0])]), "isn't saved as UTF-8"),
+    (old_header.bytes.flat_map(byte => [0, byte]), "isn't saved as UTF-8"),
+  )
+
+  with_tool(() => { expect refusal_of(contents) == reason })
+}
+
 test "a header that was torn is finished before the next fill" with scenarios {
   with_tool(() => {
     write_file("fills.csv", "time,cyli")
