@@ -60,6 +60,9 @@ None.
 - A log that lacks only `nitrox_bar` gets it at the end of its first row, and keeps every other byte.
   A file that lacks any other column is left alone, and the fill isn't logged. A column that the
   blender added is left empty. A header that's cut short is finished, and a row that is stays.
+- A log is also left alone if its first row has a quote that's left open, has anything but a comma
+  between the console's names, or is in UTF-16. The message says which.
+- A new row ends in LF, or in CR if the log's first row ends in CR alone.
 - The log is replaced whole, so its folder has to be writable. A failure just after that leaves the
   row in it, so the message says to look before logging the fill again.
 - Ctrl-C or the end of input leaves the console. Esc in either menu keeps the fill order as it was.

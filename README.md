@@ -52,9 +52,9 @@ next replan asks for both the pressure and the mix, with no defaults. `pressure 
 gives that one, and `new` forgets the fill.
 
 You can add columns to the log or move them, as long as its first row keeps all of the console's own
-column names and it's saved with commas. The top-up gas goes under `air_bar` or `nitrox_bar`. A log
-that lacks only `nitrox_bar` gets it at the end of its first row, and its other rows stay as they
-are.
+column names and it's saved with commas. A name may have a quote in it, as in `size 7"`, and the
+lines may end in LF, CR LF or CR. The top-up gas goes under `air_bar` or `nitrox_bar`. A log that
+lacks only `nitrox_bar` gets it at the end of its first row, and its other rows stay as they are.
 
 It exits with 1 if it was stopped in the middle of a question or any write to the log failed, and
 with 2 for a wrong option.
@@ -206,5 +206,6 @@ range, and unless a mix adds up to 100% or less.
 - That a log which has been edited or cut short keeps what it had, and gets the fill as its next
   row, with each value under its own column's name. An older log gets `nitrox_bar`, and keeps every
   other byte.
+- The reason that a log is refused.
 - The log after a full or failing disk, a kill or a power cut, and with two consoles. A fill that's
   said to be logged is there once. One that isn't may have left its whole row, but never a part.

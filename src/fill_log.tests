@@ -151,7 +151,7 @@ test "however the columns are edited, each value is under its own name or nothin
     append("log", fill)
     expect last_values(names) == values
   } else {
-    expect append("log", fill) fails NotALog { .. }
+    expect append("log", fill) fails NotALog.missing(_)
     expect io.read_text("log") == before
   }
 }
@@ -247,7 +247,7 @@ test "a log that lacks another column too is left alone"
   before = "{old_header.replace("air_bar,", "")}\n"
   io.save("log", before)
   fill = fill_of(top_up(8, "21/35", "18/45", 20), "A", none)
-  expect append("log", fill) fails NotALog { missing_column: "air_bar" }
+  expect append("log", fill) fails NotALog.missing("air_bar")
   expect io.read_text("log") == before
 }
 

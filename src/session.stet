@@ -170,8 +170,8 @@ fn Session.log_fill(edit self, edit dialog: Dialog, log: Path) {
         reason: "{error}",
         advice: "A failing disk may still have kept its row, so look before you log it again.",
       }
-      NotALog(file) => NotLogged {
-        reason: "the first row of {log} has no column called {file.missing_column}",
+      NotALog(problem) => NotLogged {
+        reason: "the first row of {log} {problem.describe()}",
         advice: "Mend that row or move the file away, and then log the fill again.",
       }
     }
