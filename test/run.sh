@@ -40,3 +40,12 @@ printf '%s\n' 0 21/0 200 21/0 '' '' '' '' log A '' | "$PROGRAM" --log missing/lo
   || code=$?
 [ "$code" = 1 ] || { echo "expected exit code 1, but got $code"; exit 1; }
 expect_text err "the fill wasn't logged"
+
+# A plan that can't be written out, on a system that has a full disk to try.
+if [ -c /dev/full ]; then
+  code=0
+  "$PROGRAM" --log unseen.csv < answers > /dev/full 2> err || code=$?
+  [ ! -e unseen.csv ] || { echo "a plan that nobody saw was logged"; exit 1; }
+  [ "$code" = 1 ] || { echo "expected exit code 1, but got $code"; exit 1; }
+  expect_text err "standard output couldn't be written, so nothing more is planned or logged"
+fi
