@@ -13,7 +13,11 @@ pub type Pick = picked(index: Size) | escaped | no_terminal
 pub fn Dialog.new() -> Dialog { Dialog { history: [] } }
 
 pub fn say(lines: [Text]) {
-  claim io.printed() == lines.flat_map(line => "{line}\n".bytes)
+  // It only succeeds once the system has taken every line.
+  claim if succeeds { io.printed() == lines.flat_map(line => "{line}\n".bytes) }
+  claim if succeeds {
+    io.write_stdout.calls.size == lines.size and io.write_stdout never failed
+  }
 
   for line in lines { Console.print(line) }
 }

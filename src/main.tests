@@ -1,5 +1,6 @@
 // These tests run the real main on a simulated machine.
 import csv
+import tasks
 import extra/tui
 import server/scenarios {
   HostProcess, becomes_true, check_concurrent, main_host, power_loss, read_file, read_file_bytes,
@@ -882,6 +883,31 @@ test "a disk that fills up during a write leaves no part of the row" with scenar
     main_host().edit_disk(disk => { disk.free_bytes = free_bytes })
     expect run_command("", "{top_up}log\nB\n\n").exit_code == 1
     expect read_file("fills.csv") == before
+  })
+}
+
+const output_lost =
+  "trimix: standard output couldn't be written, so nothing more is planned or logged"
+
+test "wherever the output is lost, the console says so, and only logs a plan that was seen"
+    with scenarios {
+  answers = each(log_air, "{agreed}log\nA\n\n").lines().map(line => "{line}\n")
+  given = each(0..answers.size)
+  with_tool(() => {
+    console = start_command("")
+    console.type_text(answers[..given].join(""))
+    _ = tasks.sleep(1s)
+    console.close_output()
+    console.type_text("{answers[given..].join("")}quit\n")
+    expect console.wait_for_exit(1s) == 1
+
+    // If only the last answer was left, every question had been seen.
+    if given == answers.size - 1 {
+      expect console.stdout().contains("Result: ") and logged("fills.csv", "cylinder") == ["A"]
+      expect console.stderr().starts_with("trimix: the fill is logged\n{output_lost}")
+    } else {
+      expect read_file("fills.csv") is none and console.stderr().starts_with(output_lost)
+    }
   })
 }
 
