@@ -25,6 +25,7 @@ None.
 15. Once a fill is finished, I'm shown no other plan until I've given both the pressure and the mix
     again, and that plan starts from them.
 16. I'm warned of exactly those steps that add helium or nitrogen when the target has none.
+17. A fill is only logged if its plan was written out.
 
 ## Other rules
 - Of the plans that bleed the least, the closest in helium is chosen, then the closest in oxygen,
@@ -65,4 +66,5 @@ None.
 - A new row ends in LF, or in CR if the log's first row ends in CR alone.
 - The log is replaced whole, so its folder has to be writable. A failure just after that leaves the
   row in it, so the message says to look before logging the fill again.
+- If the line that's lost is "The fill is logged.", standard error says that it is.
 - Ctrl-C or the end of input leaves the console. Esc in either menu keeps the fill order as it was.

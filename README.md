@@ -56,8 +56,11 @@ column names and it's saved with commas. A name may have a quote in it, as in `s
 lines may end in LF, CR LF or CR. The top-up gas goes under `air_bar` or `nitrox_bar`. A log that
 lacks only `nitrox_bar` gets it at the end of its first row, and its other rows stay as they are.
 
-It exits with 1 if it was stopped in the middle of a question or any write to the log failed, and
-with 2 for a wrong option.
+If a line can't be written to standard output, as on a full disk or a closed pipe, the console stops
+there and says so on standard error. So a plan that wasn't written out is never logged.
+
+It exits with 1 if its output couldn't be written, if it was stopped in the middle of a question, or
+if any write to the log failed. It exits with 2 for a wrong option.
 
 ## Your panel
 `topup` is the oxygen in your top-up gas, from 21 to 40%. It starts at 21, which is air. `helium`,
@@ -175,6 +178,7 @@ That you aren't asked more often, and the reminders' words and figures, are only
 
 **The log**
 - It only gets the plan that was last shown, and that plan is for the current figures.
+- Every line of that plan had been written to standard output without an error.
 - `log` writes to the file at most once, and only says that the fill is logged if that write
   succeeded. It then drops the plan.
 - When you leave, the console knows whether any write failed. Exiting with 1 for it is only tested.
@@ -197,6 +201,7 @@ range, and unless a mix adds up to 100% or less.
 - The rest of what's printed: the job's figures, the size of each step, the mix after it, the result
   and the reasons for no plan. A model blender follows the printed lines a tenth of a bar at a time,
   for generated jobs and for edge cases in all six orders, and each line has to match what happened.
+- That the console stops with a message wherever its output is lost.
 - Which value goes in which column of the log, against that same blender.
 - When you're asked for the pressure or the mix again, and that a fill can't be logged again until a
   plan has been shown again, on generated lists of commands.

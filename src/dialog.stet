@@ -10,7 +10,16 @@ pub type Dialog { history: List<Text> }
 
 pub type Pick = picked(index: Size) | escaped | no_terminal
 
+pub data OutputLost { reason: system.FsError }
+
 pub fn Dialog.new() -> Dialog { Dialog { history: [] } }
+
+// Unlike Console.print, this fails if the line doesn't get out, as on a full disk or a closed pipe.
+pub fn say_line(line: Str) {
+  claim succeeds == io.write_stdout returned _
+
+  io.write_stdout("{line}\n") catch error { fail OutputLost { reason: error.reason } }
+}
 
 pub fn say(lines: [Text]) {
   // It only succeeds once the system has taken every line.
@@ -19,7 +28,7 @@ pub fn say(lines: [Text]) {
     io.write_stdout.calls.size == lines.size and io.write_stdout never failed
   }
 
-  for line in lines { Console.print(line) }
+  for line in lines { say_line(line) }
 }
 
 // Returns the answer, without the space around it.
@@ -55,19 +64,19 @@ fn on_terminal<T: Owned>(ask: fn(terminal.PromptIo) -> T fails Interrupted) -> T
 }
 
 fn ask_plainly(question: Str) -> Text {
-  Console.print(question)
+  say_line(question)
   line = io.read_stdin_line(system.no_limit) else fail Interrupted {}
   line.utf8_lossy().trim()
 }
 
 // Returns the index of a choice. It's `current` if the blender doesn't give another.
 pub fn choose_by_number(question: Str, choices: [Text], current: Size) -> Size {
-  for index, choice in choices { Console.print("  {index + 1}) {choice}") }
+  for index, choice in choices { say_line("  {index + 1}) {choice}") }
   loop {
     answer = ask_plainly("{question} [{current + 1}]:")
     if answer.is_empty() { return current }
     if answer.to_int() is some(number) and 1 <= number <= choices.size { return number - 1 }
-    Console.print("Enter a number from 1 to {choices.size}.")
+    say_line("Enter a number from 1 to {choices.size}.")
   }
 }
 
@@ -76,7 +85,7 @@ fn confirm_plainly(question: Str) -> Bool {
     match ask_plainly("{question} [y/n]").lower_ascii() {
       "y" | "yes" => return true
       "n" | "no" => return false
-      else => Console.print("Enter y or n.")
+      else => say_line("Enter y or n.")
     }
   }
 }

@@ -1,5 +1,5 @@
 // Steps the blender through a job's figures.
-import ./dialog { Dialog, choose_by_number, pick }
+import ./dialog { Dialog, choose_by_number, pick, say_line }
 import ./gas {
   BadEntry, Gas, Mix, Pressure, parse_fill_pressure, parse_mix, parse_pressure, parse_share,
   parse_skip, parse_supply, parse_topup,
@@ -176,7 +176,7 @@ fn ask_for<T: Plain>(
     var answer = dialog.ask("{question}{hint}:")
     if answer.is_empty() and default is some(value) { answer = value }
     return parse(answer) catch problem {
-      Console.print(problem.message)
+      say_line(problem.message)
       continue
     }
   }

@@ -2,6 +2,7 @@ import cli
 import io
 import screen_io { Interrupted }
 import system
+import ./dialog { OutputLost }
 import ./gas { SkipPressure, Supply, TopupShare }
 import ./panel { Panel, oxygen_in_air }
 import ./session
@@ -39,6 +40,10 @@ fn main() -> u8 {
   is_log_sound = session.run(log, panel) catch e {
     return match e {
       Interrupted(_) => io.report(1, "trimix: stopped before the question was answered")
+      OutputLost(lost) => io.report(
+        1,
+        "trimix: standard output couldn't be written, so nothing more is planned or logged: {lost.reason}",
+      )
       io.Error(reason) => io.report(1, "trimix: {reason}")
       system.FsError(reason) => io.report(1, "trimix: the terminal failed: {reason}")
     }

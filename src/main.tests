@@ -739,9 +739,13 @@ test "whatever fails during a write, the log has only whole rows and loses none"
       expect finished.exit_code != 0
       expect cylinders == earlier + ["C"] or cylinders == earlier + ["B", "C"]
 
-      // Only the exit code tells of it if standard error fails too. Answers that can't be read have
-      // a message of their own.
-      if not finished.stderr.is_empty() and not finished.stderr.contains("standard input") {
+      // Only the exit code tells of it if standard error fails too. Answers that can't be read, and
+      // lines that can't be written, have messages of their own.
+      has_own_message =
+        finished.stderr.contains("standard input") or finished.stderr.starts_with(output_lost)
+      if finished.stderr.starts_with("trimix: the fill is logged") {
+        expect cylinders == earlier + ["B", "C"]
+      } else if not finished.stderr.is_empty() and not has_own_message {
         expect finished.stderr.contains("look before you log it again")
       }
     }

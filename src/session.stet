@@ -2,7 +2,7 @@
 import io
 import screen_io { Interrupted }
 import ./command { describe_commands, parse_command }
-import ./dialog { Dialog, confirm, say }
+import ./dialog { Dialog, confirm, say, say_line }
 import ./entry {
   Figure, choose_order, enter_analysis, enter_job, enter_mix, enter_pressure, reenter_figure,
   with_figure,
@@ -59,6 +59,9 @@ pub fn run(log: Path, panel: Panel) -> Bool {
   // The log only ever gets the plan that was last shown, and a write that fails is never forgotten.
   claim before fill_log.append(_, fill) { last propose_plan returned shown and shown == fill.plan }
 
+  // Apart from a terminal's prompts, no line can be lost without a failure.
+  claim never uses Console except [say_line, dialog.on_terminal, screen_io.ScreenIo]
+
   claim never uses files except [fill_log.append]
   claim if succeeds { result == fill_log.append never failed }
 
@@ -80,7 +83,7 @@ pub fn run(log: Path, panel: Panel) -> Bool {
   }
 
   var dialog = Dialog(), is_log_sound = true
-  Console.print("Trimix top-up console. Enter by itself takes the value in [brackets].")
+  say_line("Trimix top-up console. Enter by itself takes the value in [brackets].")
   var session = planned(enter_job(edit dialog, panel))
   loop {
     invariant if session.plan is not none {
@@ -92,11 +95,11 @@ pub fn run(log: Path, panel: Panel) -> Bool {
     invariant session.progress is :finished or is_cylinder_read()
     invariant is_last_reading(session.job.pressure) and is_last_mix(session.job.mix)
 
-    Console.print("")
+    say_line("")
     line = dialog.ask("Command (or help):") catch Interrupted(_) { break }
     if line.is_empty() { continue }
     command = parse_command(line) else {
-      Console.print("That isn't a command. Type help for a list.")
+      say_line("That isn't a command. Type help for a list.")
       continue
     }
 
@@ -104,7 +107,7 @@ pub fn run(log: Path, panel: Panel) -> Bool {
     match command {
       :set(figure, text) => {
         changed = with_figure(job, figure, text) catch problem {
-          Console.print("{problem.message} Nothing was changed.")
+          say_line("{problem.message} Nothing was changed.")
           continue
         }
 
@@ -143,17 +146,17 @@ fn Session.log_fill(edit self, edit dialog: Dialog, log: Path) {
   // An analysis that's off target is warned of before it's logged.
   claim before fill_log.append(_, fill) {
     if fill.is_off_target() {
-      any Console.print(line) returned _ { line.starts_with("WARNING: the analysed mix") }
+      any say_line(line) returned _ { line.starts_with("WARNING: the analysed mix") }
     }
   }
 
   // The blender is only told that it's logged once it is.
-  claim before Console.print(line) {
+  claim before say_line(line) {
     if line == "The fill is logged." { fill_log.append returned _ }
   }
 
   plan = @plan else {
-    Console.print("There's no plan to log. Type plan to plan again, or new for another cylinder.")
+    say_line("There's no plan to log. Type plan to plan again, or new for another cylinder.")
     return
   }
 
@@ -161,7 +164,7 @@ fn Session.log_fill(edit self, edit dialog: Dialog, log: Path) {
   fill = Fill { plan, cylinder, analysed: enter_analysis(edit dialog), finished: Clock.now() }
   @progress = :finished
   if fill.is_off_target() {
-    Console.print("WARNING: the analysed mix isn't within {@job.tolerance} of {@job.target}.")
+    say_line("WARNING: the analysed mix isn't within {@job.tolerance} of {@job.target}.")
   }
 
   fill_log.append(log, fill) catch cause {
@@ -178,7 +181,10 @@ fn Session.log_fill(edit self, edit dialog: Dialog, log: Path) {
   }
 
   @plan = none
-  Console.print("The fill is logged.")
+  say_line("The fill is logged.") catch lost {
+    io.print_error("trimix: the fill is logged")
+    fail lost
+  }
 }
 
 // Whether the job's figure may no longer be the cylinder's. After a yes to a bleed-down, the gas
@@ -194,9 +200,9 @@ fn Session.replan(edit self, edit dialog: Dialog, job: Job, given: Figure? = non
   asks_pressure = is_stale(@progress, :pressure) and given != :pressure
   asks_mix = is_stale(@progress, :mix) and given != :mix
   if @progress is :finished {
-    Console.print("That fill is finished, so read the gauge and analyse the cylinder again.")
+    say_line("That fill is finished, so read the gauge and analyse the cylinder again.")
   } else if @progress is :bleeding_to(kept) and asks_pressure {
-    Console.print(
+    say_line(
       "You agreed to bleed down from {@job.pressure} to {kept} bar, so read the gauge again."
     )
   }
@@ -244,6 +250,9 @@ fn propose_plan(job: Job) -> Plan? {
       and lines == worksheet.describe_steps(plan)
   }
 
+  // It's only returned, and so can only be logged, once every line has been written out.
+  claim if succeeds { say_line never failed }
+
   // Only a no withholds a plan that there is.
   claim if succeeds {
     (result is none) == (make_plan failed _ or confirm returned false)
@@ -253,17 +262,14 @@ fn propose_plan(job: Job) -> Plan? {
   spec warning =
     "WARNING: the cylinder is above its working pressure of {job.working_pressure} bar."
   claim before make_plan(_) {
-    (last Console.print(line) returned _ and line == warning)
-      == (job.pressure > job.working_pressure)
+    (last say_line(line) returned _ and line == warning) == (job.pressure > job.working_pressure)
   }
 
-  Console.print("")
+  say_line("")
   say(worksheet.describe_job(job))
-  Console.print("")
+  say_line("")
   if job.pressure > job.working_pressure {
-    Console.print(
-      "WARNING: the cylinder is above its working pressure of {job.working_pressure} bar."
-    )
+    say_line("WARNING: the cylinder is above its working pressure of {job.working_pressure} bar.")
   }
 
   plan = make_plan(job) catch reason {
@@ -274,7 +280,7 @@ fn propose_plan(job: Job) -> Plan? {
   if plan.bleed() > 0 {
     say(worksheet.describe_bleed(plan))
     if not confirm("Bleed down to {plan.kept} bar?") {
-      Console.print("No plan: the bleed-down was declined.")
+      say_line("No plan: the bleed-down was declined.")
       return none
     }
   }
