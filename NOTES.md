@@ -66,5 +66,5 @@ None.
 - A new row ends in LF, or in CR if the log's first row ends in CR alone.
 - The log is replaced whole, so its folder has to be writable. A failure just after that leaves the
   row in it, so the message says to look before logging the fill again.
-- If the line that's lost is "The fill is logged.", standard error says that it is.
+- If a fill was saved but "The fill is logged." can't be written, standard error says that it is.
 - Ctrl-C or the end of input leaves the console. Esc in either menu keeps the fill order as it was.

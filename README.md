@@ -57,7 +57,8 @@ lines may end in LF, CR LF or CR. The top-up gas goes under `air_bar` or `nitrox
 lacks only `nitrox_bar` gets it at the end of its first row, and its other rows stay as they are.
 
 If a line can't be written to standard output, as on a full disk or a closed pipe, the console stops
-there and says so on standard error. So a plan that wasn't written out is never logged.
+there and says so on standard error. It logs nothing after that, so a plan that wasn't written out
+is never logged.
 
 It exits with 1 if its output couldn't be written, if it was stopped in the middle of a question, or
 if any write to the log failed. It exits with 2 for a wrong option.
