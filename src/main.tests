@@ -11,13 +11,10 @@ import ./gas { Bar, Mix, SkipPressure, parse_mix }
 import ./job { Job, Order }
 import ./plan { Plan, make_plan }
 import ./samples { Blend, edge_jobs, with_nitrox, with_skip }
-
-// The answers that enter a job, with every default taken.
-const top_up = "80\n21/35\n232\n18/45\n\n\n\n\n"
-const needs_bleed = "150\n10/70\n200\n21/35\n\n\n\n\n"
-
-// The example in README.md, as far as its yes to a bleed-down from 150 to 117.6 bar.
-const agreed = "150\n10/70\n232\n21/35\n\n\n\n1\ny\n"
+import ./scenes/answers {
+  Answers, agreed_example, air_fill, answers_for, example, log_as, needs_bleed, no_bleed,
+  options_for,
+}
 
 fn with_tool(scene: fn()) { scenarios.run(main, autostart: false, scene) }
 
@@ -58,12 +55,24 @@ test "a whole session" with scenarios {
     Command (or help):
 
     """
-  with_tool(() => { expect output_for(top_up) == expected })
+  with_tool(() => { expect output_for("{no_bleed}") == expected })
 }
 
 test "each default can be overridden" with scenarios {
+  job = Answers {
+    pressure: "0",
+    mix: "21/0",
+    working: "232",
+    target: "21/35",
+    fill: "200",
+    tolerance: "1",
+    limit: "50",
+    order: "2",
+  }
+
   with_tool(() => {
-    output = output_for("0\r\n21/0\r\n232\r\n21/35\r\n200\r\n1\r\n50\r\n2")
+    // The lines end in CR LF, and the last has no ending.
+    output = output_for("{job}".lines().join("\r\n"))
     expect output.contains("Target:   200.0 bar of 21.0/35.0, tolerance 1.0\n")
     expect output.contains(
       "1. Add oxygen to 18.6 bar (+18.6), giving 100.0/0.0\n"
@@ -73,8 +82,9 @@ test "each default can be overridden" with scenarios {
 }
 
 test "a bad answer is asked for again" with scenarios {
+  retried = Answers { ..no_bleed, pressure: "\n80", mix: "21\n21/35", order: "0\n7\n1" }
   with_tool(() => {
-    output = output_for(concat([[0xff], "\n\n80\n21\n21/35\n232\n18/45\n\n\n\n0\n7\n1\n"]))
+    output = output_for(concat([[0xff], "\n{retried}"]))
     expect output.count("Enter a pressure from 0 to 1000 bar") == 2
     expect output.count("Enter the oxygen and helium percentages") == 1
     expect output.count("Enter a number from 1 to 6.") == 2
@@ -98,16 +108,18 @@ test "the steps that follow a bleed-down are only shown once it's confirmed" wit
 }
 
 test "a job that has no plan says why" with scenarios {
+  too_full = Answers { ..no_bleed, fill: "240" }
+  too_lean = Answers { ..no_bleed, target: "10/0" }
   with_tool(() => {
-    expect output_for("80\n21/35\n232\n18/45\n240\n\n\n\n")
+    expect output_for("{too_full}")
       .contains("No plan: 240.0 bar is above the working pressure of 232.0 bar.")
-    expect output_for("80\n21/35\n232\n10/0\n\n\n\n\n")
+    expect output_for("{too_lean}")
       .contains("No plan: helium, oxygen and air can't make 10.0/0.0, however much is bled off.")
   })
 }
 
 test "input that ends at a question is a failure" with scenarios {
-  input = each("", "80\n21/35\n", needs_bleed, "{agreed}target\n18/45\n")
+  input = each("", "80\n21/35\n", "{needs_bleed}", "{agreed_example}target\n18/45\n")
   with_tool(() => {
     finished = run_command("", input)
     expect finished.exit_code == 1
@@ -116,7 +128,7 @@ test "input that ends at a question is a failure" with scenarios {
 }
 
 // Returns what's printed in answer to these lines, once the opening's job has been planned.
-fn reply_to(lines: Str, opening: Str = top_up) -> Text {
+fn reply_to(lines: Str, opening: Str = "{no_bleed}") -> Text {
   output_for("{opening}{lines}").strip_prefix(output_for(opening)) else panic("both begin the same")
 }
 
@@ -137,31 +149,32 @@ fn plans_in(output: Str) -> List<Text> {
 }
 
 test "changing a figure gives the same plan as entering it that way" with scenarios {
+  nitrox = Answers { ..air_fill, target: "32/0" }
   (change, entered) = each(
-    ("pressure 60.5", "60.5\n21/35\n232\n18/45\n\n\n\n"),
-    ("mix 20 / 30", "80\n20/30\n232\n18/45\n\n\n\n"),
-    ("working 200", "80\n21/35\n200\n18/45\n232\n\n\n"),
-    ("TARGET 21/35", "80\n21/35\n232\n21/35\n\n\n\n"),
-    ("fill\nlots\n200", "80\n21/35\n232\n18/45\n200\n\n\n"),
-    ("fill 200\nfill\n", "80\n21/35\n232\n18/45\n200\n\n\n"),
-    ("tolerance 1", "80\n21/35\n232\n18/45\n\n1\n\n"),
-    ("limit 25", "80\n21/35\n232\n18/45\n\n\n25\n"),
-    ("order\n4\norder\n", "80\n21/35\n232\n18/45\n\n\n\n4"),
-    ("limit 25\nnew\n0\n21/0\n200\n32/0\n\n\n\n", "0\n21/0\n200\n32/0\n\n\n\n"),
+    ("pressure 60.5\n", Answers { ..no_bleed, pressure: "60.5" }),
+    ("mix 20 / 30\n", Answers { ..no_bleed, mix: "20/30" }),
+    ("working 200\n", Answers { ..no_bleed, working: "200", fill: "232" }),
+    ("TARGET 21/35\n", Answers { ..no_bleed, target: "21/35" }),
+    ("fill\nlots\n200\n", Answers { ..no_bleed, fill: "200" }),
+    ("fill 200\nfill\n\n", Answers { ..no_bleed, fill: "200" }),
+    ("tolerance 1\n", Answers { ..no_bleed, tolerance: "1" }),
+    ("limit 25\n", Answers { ..no_bleed, limit: "25" }),
+    ("order\n4\norder\n\n", Answers { ..no_bleed, order: "4" }),
+    ("limit 25\nnew\n{nitrox}", nitrox),
   )
 
   with_tool(() => {
-    expect last_worksheet(reply_to("{change}\n")) == last_worksheet(output_for("{entered}\n"))
+    expect last_worksheet(reply_to(change)) == last_worksheet(output_for("{entered}"))
   })
 }
 
 test "Enter keeps the figure that's asked for again" with scenarios {
   figure = each("pressure", "mix", "working", "target", "fill", "tolerance", "limit", "order")
-  entered = "80\n21/35\n232\n18/45\n200\n1\n50\n2\n"
+  entered = Answers { ..no_bleed, fill: "200", tolerance: "1", limit: "50", order: "2" }
   with_tool(() => {
     output = output_for("{entered}{figure}\n\n")
     expect output.count("Result: ") == 2
-    expect last_worksheet(output) == last_worksheet(output_for(entered))
+    expect last_worksheet(output) == last_worksheet(output_for("{entered}"))
   })
 }
 
@@ -172,7 +185,7 @@ test "a bad change or an unknown command changes nothing" with scenarios {
       "Oxygen and helium can't add up to more than 100%. Nothing was changed."
     )
     expect reply.count("That isn't a command.") == 1
-    expect last_worksheet(reply) == last_worksheet(output_for(top_up))
+    expect last_worksheet(reply) == last_worksheet(output_for("{no_bleed}"))
   })
 }
 
@@ -204,7 +217,7 @@ fn press(console: HostProcess, keys: Str, expected: Str) {
 test "a terminal has line editing, a menu and a confirmation" with scenarios {
   with_tool(() => {
     console = start_command("", has_terminal: true)
-    press(console, "159\u{7f}0\r10/70\r200\r21/35\r\r\r\r", "first gas")
+    press(console, Answers { ..needs_bleed, pressure: "159\u{7f}0" }.keys(), "first gas")
     press(console, "\u{1b}[B\r", "second gas")
     press(console, "\r", "Bleed down to 101.4 bar?")
     press(console, "y\r", "2. Add oxygen to ")
@@ -225,7 +238,7 @@ test "a terminal has line editing, a menu and a confirmation" with scenarios {
 test "typing oxygen helium air in the menu doesn't plan helium first" with scenarios {
   with_tool(() => {
     console = start_command("", has_terminal: true)
-    press(console, "80\r21/35\r232\r18/45\r\r\r\r", "Fill order")
+    press(console, no_bleed.keys(), "Fill order")
     console.type_text("oxygen helium air\r")
     expect not becomes_true(1s, () => screen(console).contains("1. Add helium"))
   })
@@ -238,7 +251,7 @@ test "gases that are typed in the menu give that fill order, or none" with scena
   between = each(" ", ", ", ",", "\r")
   with_tool(() => {
     console = start_command(options_for(job), has_terminal: true)
-    press(console, "80\r21/35\r232\r18/45\r\r\r\r", "Fill order")
+    press(console, no_bleed.keys(), "Fill order")
     console.type_text("{gases.join(between)}\r")
     if becomes_true(1s, () => screen(console).contains("Order: ")) {
       expect screen(console).contains("Order:    {order_name(job)}")
@@ -254,7 +267,7 @@ test "Enter at both menus keeps the fill order, and so does Esc at the second" w
   (first_key, second_key) = each(("\r", "\r"), ("\u{1b}[B\r", "\u{1b}"))
   with_tool(() => {
     console = start_command("", has_terminal: true)
-    press(console, "80\r21/35\r232\r18/45\r\r\r\r{gases[0]}\r{gases[1]}\r", "Command")
+    press(console, "{no_bleed.keys()}{gases[0]}\r{gases[1]}\r", "Command")
     press(console, "order\r", "> {gases[0]}")
     console.type_text(first_key)
     expect becomes_true(1s, () => screen(console).count("second gas") == 2)
@@ -266,7 +279,7 @@ test "Enter at both menus keeps the fill order, and so does Esc at the second" w
 test "a stray Enter on a terminal doesn't agree to a bleed-down" with scenarios {
   with_tool(() => {
     console = start_command("", has_terminal: true)
-    press(console, "150\r10/70\r200\r21/35\r\r\r\r", "first gas")
+    press(console, needs_bleed.keys(), "first gas")
     press(console, "\r", "second gas")
     press(console, "\r", "Bleed down to 101.4 bar?")
     console.type_text("\r")
@@ -287,7 +300,7 @@ test "Ctrl-C at a question stops the console" with scenarios {
 test "a dumb terminal gets whole lines" with scenarios {
   with_tool(() => {
     console = start_command("TERM=dumb", has_terminal: true)
-    console.type_text("{top_up}quit\n")
+    console.type_text("{no_bleed}quit\n")
     expect console.wait_for_exit(1s) == 0
     expect console.terminal_output().contains("  2) oxygen, helium, air")
   })
@@ -322,7 +335,7 @@ test "an old plan can't be logged after a change that has none" with scenarios {
 
 test "an analysis that's off target has a warning, and is still logged" with scenarios {
   with_tool(() => {
-    expect reply_to("log\nA\n19/45\n")
+    expect reply_to(log_as("A", "19/45"))
       .contains("WARNING: the analysed mix isn't within 0.5 of 18.0/45.0.\nThe fill is logged.")
     expect logged("fills.csv", "warnings") == ["analysed mix off target"]
   })
@@ -331,7 +344,7 @@ test "an analysis that's off target has a warning, and is still logged" with sce
 test "--log names the file, which later sessions add to" with scenarios {
   with_tool(() => {
     for name in ["A", "B"] {
-      expect run_command("--log shop.csv", "{top_up}log\n{name}\n\n").exit_code == 0
+      expect run_command("--log shop.csv", "{no_bleed}{log_as(name)}").exit_code == 0
     }
 
     expect logged("shop.csv", "cylinder") == ["A", "B"]
@@ -343,12 +356,12 @@ test "a fill that couldn't be logged is reported, and can be logged again" with 
   with_tool(() => {
     main_host().edit_disk(disk => { disk.free_bytes = 0 })
     console = start_command("")
-    console.type_text("{top_up}log\nA\n\n")
+    console.type_text("{no_bleed}{log_as("A")}")
     expect becomes_true(1s, () => console.stderr().contains("the fill wasn't logged"))
     expect not console.stdout().contains("The fill is logged.")
 
     main_host().edit_disk(disk => { disk.free_bytes = 100_000 })
-    console.type_text("log\nA\n\nquit\n")
+    console.type_text("{log_as("A")}quit\n")
     expect console.wait_for_exit(1s) == 1
     expect logged("fills.csv", "cylinder") == ["A"]
   })
@@ -356,27 +369,21 @@ test "a fill that couldn't be logged is reported, and can be logged again" with 
 
 test "two consoles can share a log" with scenarios {
   with_tool(() => {
-    check_concurrent("", "", first_input: "{top_up}log\nA\n\n", second_input: "{top_up}log\nB\n\n")
+    check_concurrent(
+      "",
+      "",
+      first_input: "{no_bleed}{log_as("A")}",
+      second_input: "{no_bleed}{log_as("B")}",
+    )
   })
 }
 
 fn order_name(job: Job) -> Text { gas_names(job).join(", ") }
 
-fn answers_for(job: Job) -> Text {
-  "{job.pressure}\n{job.mix}\n{job.working_pressure}\n{job.target}\n{job.fill_pressure}\n"
-    + "{job.tolerance}\n{job.oxygen_limit}\n{Int(job.order) + 1}\n"
-}
-
-fn options_for(job: Job) -> Text {
-  panel = job.panel
-  "--topup {panel.topup} --helium {panel.helium} --oxygen {panel.oxygen} --bank {panel.bank}"
-    + " --skip {panel.skip}"
-}
-
 // Enters the job, agrees to any bleed-down, follows the lines that are printed, and logs the fill.
 fn fill_and_log(job: Job) {
   // If there's no question, the y is just an unknown command.
-  output = output_for("{answers_for(job)}y\nlog\nA\n\n", options_for(job))
+  output = output_for("{answers_for(job)}y\n{log_as("A")}", options_for(job))
   [_, figures, sheet, ..] = output.split_text("\n\n").list() else panic("no worksheet")
   expect figures.lines() == [
     "Cylinder: {job.pressure} bar of {job.mix}, working pressure {job.working_pressure} bar",
@@ -478,8 +485,9 @@ test "what's printed and logged is the same fill, for any blend with steps skipp
 }
 
 test "the least bleed-down can be declined" with scenarios {
+  job = Answers { ..needs_bleed, pressure: "101.5" }
   with_tool(() => {
-    output = output_for("101.5\n10/70\n200\n21/35\n\n\n\n\nn\nlog\n")
+    output = output_for("{job}n\nlog\n")
     expect output.contains(
       "Bleed down to 101.4 bar? [y/n]\nNo plan: the bleed-down was declined.\n\nCommand"
     )
@@ -515,7 +523,7 @@ test "a replan after a bleed-down doesn't count on the gas that's gone" with sce
 
     """
   with_tool(() => {
-    expect reply_to("target 18/45\n117.6\nlog\nTwin 12\n\n", agreed) == expected
+    expect reply_to("target 18/45\n117.6\n{log_as("Twin 12")}", agreed_example) == expected
     expect logged_amounts() == [["117.6"], ["0.0"], ["22.1"]]
   })
 }
@@ -527,41 +535,43 @@ const read_again =
 
 const bad_pressure = "Enter a pressure from 0 to 1000 bar, in whole tenths, such as 82.5.\n"
 
-// Returns what a session prints once these answers have entered its job.
-fn sheet_for(answers: Str) -> Text {
-  output_for(answers).cut_text("Fill order [1]:\n").1 else panic("the order is asked for last")
+// Returns what a session prints once its job has been entered.
+fn sheet_for(job: Answers, then: Str = "") -> Text {
+  output_for("{job}{then}").cut_text("Fill order [1]:\n").1
+    else panic("the order is asked for last")
 }
 
 test "after a yes, a replan asks for the pressure after its own question" with scenarios {
   (command, entered) = each(
-    ("mix 12/60", "12/60\n232\n21/35\n\n\n\n1"),
-    ("working 300", "10/70\n300\n21/35\n232\n\n\n1"),
-    ("target\n18/45", "10/70\n232\n18/45\n\n\n\n1"),
-    ("fill\n", "10/70\n232\n21/35\n\n\n\n1"),
-    ("tolerance 1", "10/70\n232\n21/35\n\n1\n\n1"),
-    ("limit 23.5", "10/70\n232\n21/35\n\n\n23.5\n1"),
-    ("order\n2", "10/70\n232\n21/35\n\n\n\n2"),
-    ("plan", "10/70\n232\n21/35\n\n\n\n1"),
+    ("mix 12/60", Answers { ..example, mix: "12/60" }),
+    ("working 300", Answers { ..example, working: "300", fill: "232" }),
+    ("target\n18/45", Answers { ..example, target: "18/45" }),
+    ("fill\n", example),
+    ("tolerance 1", Answers { ..example, tolerance: "1" }),
+    ("limit 23.5", Answers { ..example, limit: "23.5" }),
+    ("order\n2", Answers { ..example, order: "2" }),
+    ("plan", example),
   )
 
   reading = each("0", "100")
   with_tool(() => {
-    expect reply_to("{command}\n{reading}\n", agreed)
-      .ends_with(read_again + sheet_for("{reading}\n{entered}\n"))
+    expect reply_to("{command}\n{reading}\n", agreed_example)
+      .ends_with(read_again + sheet_for(Answers { ..entered, pressure: reading }))
   })
 }
 
 test "only a reading settles a yes, and only another yes asks again" with scenarios {
   with_tool(() => {
-    reply = reply_to("help\nfill x\nplan\n\n1001\n150\nn\nplan\ny\norder\n2\n120\nn\n", agreed)
+    reply =
+      reply_to("help\nfill x\nplan\n\n1001\n150\nn\nplan\ny\norder\n2\n120\nn\n", agreed_example)
     expect reply.ends_with(
       "Nothing was changed.\n\nCommand (or help):\n"
         + "{read_again}{bad_pressure}{ask_pressure}{bad_pressure}{ask_pressure}"
-        + sheet_for("150\n10/70\n232\n21/35\n\n\n\n1\nn\n")
-        + sheet_for(agreed)
+        + sheet_for(example, "n\n")
+        + sheet_for(example, "y\n")
         + reply_to("order\n\n").cut_text("\n\n").0
         + "\n{read_again}"
-        + sheet_for("120\n10/70\n232\n21/35\n\n\n\n2\nn\n")
+        + sheet_for(Answers { ..example, pressure: "120", order: "2" }, "n\n")
     )
     expect reply.count("You agreed") == 2
   })
@@ -571,31 +581,33 @@ test "a command that doesn't replan neither asks for the pressure nor forgets th
     with scenarios {
   command = each("", "help", "fil 200", "fill x", "pressure 1001")
   with_tool(() => {
-    expect reply_to("plan\n150\ny\n", "{agreed}{command}\n") == read_again + sheet_for(agreed)
+    expect reply_to("plan\n150\ny\n", "{agreed_example}{command}\n")
+      == read_again + sheet_for(example, "y\n")
   })
 }
 
 test "pressure with a value is the reading, so nothing is asked" with scenarios {
   with_tool(() => {
-    expect reply_to("pressure 117.6\ntarget 18/45\n", agreed)
-      == sheet_for("117.6\n10/70\n232\n21/35\n\n\n\n1\n")
-        + sheet_for("117.6\n10/70\n232\n18/45\n\n\n\n1\n")
+    expect reply_to("pressure 117.6\ntarget 18/45\n", agreed_example)
+      == sheet_for(Answers { ..example, pressure: "117.6" })
+        + sheet_for(Answers { ..example, pressure: "117.6", target: "18/45" })
   })
 }
 
 test "pressure by itself asks once after a yes, with no default" with scenarios {
   with_tool(() => {
-    expect reply_to("pressure\n\n100\nlimit 23.5\n", agreed)
+    expect reply_to("pressure\n\n100\nlimit 23.5\n", agreed_example)
       == "{read_again}{bad_pressure}{ask_pressure}"
-        + sheet_for("100\n10/70\n232\n21/35\n\n\n\n1\n")
-        + sheet_for("100\n10/70\n232\n21/35\n\n\n23.5\n1\n")
+        + sheet_for(Answers { ..example, pressure: "100" })
+        + sheet_for(Answers { ..example, pressure: "100", limit: "23.5" })
   })
 }
 
 test "a yes is logged as it was planned, and new forgets it" with scenarios {
-  nitrox = "0\n21/0\n232\n32/0\n\n\n\n1\n"
+  nitrox = Answers { pressure: "0", mix: "21/0", working: "232", target: "32/0", order: "1" }
   with_tool(() => {
-    output = output_for("{agreed}log\nTwin 12\n\nplan\n150\n10/70\ny\nnew\n{nitrox}plan\n")
+    output =
+      output_for("{agreed_example}{log_as("Twin 12")}plan\n150\n10/70\ny\nnew\n{nitrox}plan\n")
     expect output.count(fill_is_finished) == 1 and not output.contains("You agreed")
     expect output.ends_with(sheet_for(nitrox).repeat(2))
     expect logged_amounts() == [["150.0"], ["32.4"], ["0.0"]]
@@ -626,12 +638,15 @@ test "a replan after a finished fill doesn't count on the mix from before it" wi
 
     """
   with_tool(() => {
-    expect reply_to("target 18/45\n232\n\n21.1/35.3\ny\n", "{agreed}log\nTwin 12\n21.1/35.3\n")
-      == expected
+    expect reply_to(
+      "target 18/45\n232\n\n21.1/35.3\ny\n",
+      "{agreed_example}{log_as("Twin 12", "21.1/35.3")}",
+    ) == expected
   })
 }
 
 test "after a finished fill, the pressure and the mix are each given once" with scenarios {
+  refilled = Answers { ..no_bleed, pressure: "220", mix: "18.2/44.8", order: "1" }
   ask_both = "{fill_is_finished}\n{ask_pressure}{ask_mix}"
   (answers, questions) = each(
     ("pressure 220\n18.2/44.8", "{fill_is_finished}\n{ask_mix}"),
@@ -646,35 +661,44 @@ test "after a finished fill, the pressure and the mix are each given once" with 
   )
 
   with_tool(() => {
-    expect reply_to("{answers}\nplan\n", "{top_up}log\nTwin 12\n18.2/44.8\n")
-      == questions + sheet_for("220\n18.2/44.8\n232\n18/45\n\n\n\n1\n").repeat(2)
+    expect reply_to("{answers}\nplan\n", "{no_bleed}{log_as("Twin 12", "18.2/44.8")}")
+      == questions + sheet_for(refilled).repeat(2)
   })
 }
 
 test "only a replan or new settles a finished fill, and its reminder replaces a yes's"
     with scenarios {
-  opening = "{agreed}log\nA\n\n{each("", "log\n", "help\n", "pressure 1001\n")}"
+  opening = "{agreed_example}{log_as("A")}{each("", "log\n", "help\n", "pressure 1001\n")}"
   with_tool(() => {
     expect reply_to("plan\n150\n10/70\ny\n", opening)
-      == "{fill_is_finished}\n{ask_pressure}{ask_mix}{sheet_for(agreed)}"
-    expect reply_to("plan\n", "{opening}new\n{top_up}") == sheet_for(top_up)
+      == "{fill_is_finished}\n{ask_pressure}{ask_mix}{sheet_for(example, "y\n")}"
+    expect reply_to("plan\n", "{opening}new\n{no_bleed}") == sheet_for(no_bleed)
   })
 }
 
 test "a fill that couldn't be saved is finished too, however often it's tried" with scenarios {
+  refilled = Answers { ..no_bleed, pressure: "232", mix: "18/45", order: "1" }
   attempts = each(1, 2)
   with_tool(() => {
     write_file("fills.csv", "time,tank\n")
-    finished = run_command("", "{top_up}{"log\nA\n\n".repeat(attempts)}plan\n232\n18/45\n")
+    finished = run_command("", "{no_bleed}{log_as("A").repeat(attempts)}plan\n232\n18/45\n")
     expect finished.exit_code == 1
     expect finished.stderr.count("has no column called cylinder") == attempts
     expect finished.stdout.ends_with(
-      "{fill_is_finished}\n{ask_pressure}{ask_mix}" + sheet_for("232\n18/45\n232\n18/45\n\n\n\n1\n")
+      "{fill_is_finished}\n{ask_pressure}{ask_mix}" + sheet_for(refilled)
     )
   })
 }
 
 test "a cylinder above its working pressure has a warning, plan or no plan" with scenarios {
+  overfilled = Answers {
+    pressure: "232.1",
+    mix: "21/35",
+    working: "232",
+    target: "21/35",
+    order: "1",
+  }
+
   expected = """
 
     Cylinder: 232.1 bar of 21.0/35.0, working pressure 232.0 bar
@@ -709,14 +733,13 @@ test "a cylinder above its working pressure has a warning, plan or no plan" with
 
     """
   with_tool(() => {
-    expect sheet_for("232.1\n21/35\n232\n21/35\n\n\n\n1\nn\npressure 232\nworking 200\n")
-      == expected
+    expect sheet_for(overfilled, "n\npressure 232\nworking 200\n") == expected
   })
 }
 
 test "an overfilled reading has the warning, even if the target is out of reach" with scenarios {
   with_tool(() => {
-    expect reply_to("target 10/0\n1000\n", agreed).contains(
+    expect reply_to("target 10/0\n1000\n", agreed_example).contains(
       "%\n\nWARNING: the cylinder is above its working pressure of 232.0 bar.\nNo plan: helium"
     )
   })
@@ -725,9 +748,9 @@ test "an overfilled reading has the warning, even if the target is out of reach"
 test "whatever fails during a write, the log has only whole rows and loses none" with scenarios {
   earlier = List.filled(each(0, 1), Text("A"))
   with_tool(() => {
-    for name in earlier { _ = output_for("{top_up}log\n{name}\n\n") }
-    finished = simulate(() => run_command("", "{top_up}log\nB\n\n"))
-    _ = output_for("{top_up}log\nC\n\n")
+    for name in earlier { _ = output_for("{no_bleed}{log_as(name)}") }
+    finished = simulate(() => run_command("", "{no_bleed}{log_as("B")}"))
+    _ = output_for("{no_bleed}{log_as("C")}")
     power_loss()
 
     // This reader is strict, so it refuses a log that has a part of a row.
@@ -762,20 +785,20 @@ test "a fill has its own row after the log was edited by hand" with scenarios {
   )
 
   with_tool(() => {
-    _ = output_for("{top_up}log\nA\n\n")
+    _ = output_for("{no_bleed}{log_as("A")}")
     log = read_file("fills.csv") else panic("A was logged")
     write_file("fills.csv", "{log.cut_last(',').0},{ending}")  // It takes the last cell's place.
-    expect reply_to("log\nB\n\n").contains("The fill is logged.")
+    expect reply_to(log_as("B")).contains("The fill is logged.")
     expect logged("fills.csv", "cylinder") == ["A", "B"]
   })
 }
 
 test "a fill follows the log's columns after one has been added" with scenarios {
   with_tool(() => {
-    _ = output_for("{top_up}log\nA\n\n")
+    _ = output_for("{no_bleed}{log_as("A")}")
     log = read_file("fills.csv") else panic("A was logged")
     write_file("fills.csv", log.replace(",cylinder,", ",cylinder,owner,").replace(",A,", ",A,Bo,"))
-    _ = output_for("{top_up}log\nB\n\n")
+    _ = output_for("{no_bleed}{log_as("B")}")
     rows = csv.rows(read_file("fills.csv") else "", ',')
     helium = rows[0].find("helium_bar") else panic("the column is still there")
     expect rows[2][helium] == "76.4"
@@ -789,7 +812,7 @@ const old_header =
 
 // The answers that fill an empty cylinder with air and log it, and the older columns that they
 // give.
-const log_air = "0\n21/0\n200\n21/0\n\n\n\n\nlog\nA\n\n"
+const log_air = "{air_fill}{log_as("A")}"
 
 const air_values =
   `A,200.0,0.0,21.0/0.0,0.0,0.0,0.0,200.0,"helium, oxygen, air",200.0,21.0/0.0,0.5,21.0/0.0,,40.0,`
@@ -859,7 +882,7 @@ test "a log that has every column, but in another format, is told so" with scena
 test "a header that was torn is finished before the next fill" with scenarios {
   with_tool(() => {
     write_file("fills.csv", "time,cyli")
-    _ = output_for("{top_up}log\nA\n\n")
+    _ = output_for("{no_bleed}{log_as("A")}")
     expect logged("fills.csv", "cylinder") == ["A"]
   })
 }
@@ -868,7 +891,7 @@ test "a file that isn't a log is left alone, and the fill isn't said to be logge
   with_tool(() => {
     workbook = concat(["PK", [3, 4, 0xff], "xl/workbook.xml"])
     write_file("fills.xlsx", workbook)
-    finished = run_command("--log fills.xlsx", "{top_up}log\nA\n\n")
+    finished = run_command("--log fills.xlsx", "{no_bleed}{log_as("A")}")
     expect not finished.stdout.contains("The fill is logged.")
     expect finished.exit_code == 1
     expect finished.stderr.lines() == [
@@ -882,10 +905,10 @@ test "a file that isn't a log is left alone, and the fill isn't said to be logge
 test "a disk that fills up during a write leaves no part of the row" with scenarios {
   free_bytes = each(0, 1, 80, 120)
   with_tool(() => {
-    _ = output_for("{top_up}log\nA\n\n")
+    _ = output_for("{no_bleed}{log_as("A")}")
     before = read_file("fills.csv")
     main_host().edit_disk(disk => { disk.free_bytes = free_bytes })
-    expect run_command("", "{top_up}log\nB\n\n").exit_code == 1
+    expect run_command("", "{no_bleed}{log_as("B")}").exit_code == 1
     expect read_file("fills.csv") == before
   })
 }
@@ -895,7 +918,7 @@ const output_lost =
 
 test "wherever the output is lost, the console says so, and only logs a plan that was seen"
     with scenarios {
-  answers = each(log_air, "{agreed}log\nA\n\n").lines().map(line => "{line}\n")
+  answers = each(log_air, "{agreed_example}{log_as("A")}").lines().map(line => "{line}\n")
   given = each(0..answers.size)
   with_tool(() => {
     console = start_command("")
@@ -917,7 +940,7 @@ test "wherever the output is lost, the console says so, and only logs a plan tha
 
 test "a wrong option is refused before any question" with scenarios {
   with_tool(() => {
-    finished = run_command("--lgo shop.csv", top_up)
+    finished = run_command("--lgo shop.csv", "{no_bleed}")
     expect (finished.exit_code, finished.stdout) == (2, "")
   })
 }
@@ -936,13 +959,15 @@ test "a bad value for the panel is refused by its option's name" with scenarios 
     ("--skip", "any"),
   )
   with_tool(() => {
-    finished = run_command("{option} {value}", top_up)
+    finished = run_command("{option} {value}", "{no_bleed}")
     expect (finished.exit_code, finished.stdout) == (2, "")
     expect finished.stderr.contains(option)
   })
 }
 
 test "nitrox is named and logged as nitrox, in an older log too, and new keeps it" with scenarios {
+  trimix = Answers { pressure: "50", mix: "21/35", working: "232", target: "21/35", order: "1" }
+  air = Answers { pressure: "60", mix: "21/0", working: "232", target: "21/0", order: "1" }
   old_row = "2027-01-05T09:30:00Z,Twin 12,232.0,150.0,10.0/70.0,32.4,0.0,16.4,98.0,"
     + `"helium, oxygen, air",232.0,21.0/35.0,0.5,21.0/35.5,21.1/35.3,40.0,`
   menu = """
@@ -957,8 +982,7 @@ test "nitrox is named and logged as nitrox, in an older log too, and new keeps i
   with_tool(() => {
     write_file("fills.csv", "{old_header}\n{old_row}\n")
     output = output_for(
-      "50\n21/35\n232\n21/35\n\n\n\n1\nlog\nTwin 12\n21.1/34.8\n"
-        + "new\n60\n21/0\n232\n21/0\n\n\n\n1\ntopup 21\nlog\nStage 7\n\n",
+      "{trimix}{log_as("Twin 12", "21.1/34.8")}new\n{air}topup 21\n{log_as("Stage 7")}",
       "--topup 32",
     )
 
@@ -985,7 +1009,7 @@ test "nitrox is named and logged as nitrox, in an older log too, and new keeps i
 test "the Supplies line follows the order whenever a supply isn't any" with scenarios {
   (options, commands, line) = each(
     ("--helium 160", "", "Supplies: helium 160.0 bar, oxygen any, bank any\n"),
-    ("--oxygen 1000", "new\n{top_up}", "Supplies: helium any, oxygen 1000.0 bar, bank any\n"),
+    ("--oxygen 1000", "new\n{no_bleed}", "Supplies: helium any, oxygen 1000.0 bar, bank any\n"),
     ("--bank 232", "order\n2\n", "Supplies: helium any, oxygen any, bank 232.0 bar\n"),
     (
       "",
@@ -996,13 +1020,21 @@ test "the Supplies line follows the order whenever a supply isn't any" with scen
   )
 
   with_tool(() => {
-    sheet = last_worksheet(output_for("{top_up}{commands}", options))
+    sheet = last_worksheet(output_for("{no_bleed}{commands}", options))
     expect sheet.contains("with an oxygen limit of 40.0%\n{line}\n1. Add")
   })
 }
 
 test "the panel's figures are refused, asked for and listed like the others" with scenarios {
-  nitrox = "0\n21/0\n232\n32/0\n\n\n23.5\n1\n"
+  nitrox = Answers {
+    pressure: "0",
+    mix: "21/0",
+    working: "232",
+    target: "32/0",
+    limit: "23.5",
+    order: "1",
+  }
+
   bad_topup = "Enter a percentage from 21 to 40, in whole tenths."
   bad_supply = "Enter a pressure from 0 to 1000 bar, in whole tenths, or any."
   help = """
@@ -1025,7 +1057,7 @@ test "the panel's figures are refused, asked for and listed like the others" wit
     reply = reply_to(
       "topup 40.1\noxygen 1000.1\nbank full\ntopup\n20.9\n32\n"
         + "oxygen\n\noxygen 0\nhelp\noxygen any\n",
-      nitrox,
+      "{nitrox}",
     )
 
     expect reply.starts_with(
@@ -1039,8 +1071,8 @@ test "the panel's figures are refused, asked for and listed like the others" wit
 }
 
 test "a helium supply that's too low costs a bleed-down" with scenarios {
-  input =
-    "130\n21/35\n232\n18/45\n\n\n\n1\nhelium 188.9\nhelium 188.8\nhelium 160\ny\nlog\nTwin 12\n\n"
+  job = Answers { pressure: "130", mix: "21/35", working: "232", target: "18/45", order: "1" }
+  input = "{job}helium 188.9\nhelium 188.8\nhelium 160\ny\n{log_as("Twin 12")}"
   expected = """
     1. Add helium to 188.9 bar (+58.9), giving 14.5/55.3
     2. Add oxygen to 195.7 bar (+6.8), giving 17.4/53.3
@@ -1068,7 +1100,8 @@ test "a helium supply that's too low costs a bleed-down" with scenarios {
 }
 
 test "a suggested order gives the saving that was promised" with scenarios {
-  input = "80\n21/35\n232\n18/45\n\n\n\n1\nn\norder\n2\n"
+  job = Answers { pressure: "80", mix: "21/35", working: "232", target: "18/45", order: "1" }
+  input = "{job}n\norder\n2\n"
   expected = """
     The target can't be reached from what's in the cylinder.
     The smallest bleed-down is 45.0 bar, from 80.0 to 35.0 bar.
@@ -1088,7 +1121,8 @@ test "a suggested order gives the saving that was promised" with scenarios {
 
 test "with no helium none goes into nitrox, and the savings come before the warning"
     with scenarios {
-  input = "150\n50/0\n200\n32/0\n\n\n\n1\ny\nhelium 0\n150\ny\n"
+  job = Answers { pressure: "150", mix: "50/0", working: "200", target: "32/0", order: "1" }
+  input = "{job}y\nhelium 0\n150\ny\n"
   expected = """
     The target can't be reached from what's in the cylinder.
     The smallest bleed-down is 70.0 bar, from 150.0 to 80.0 bar.
@@ -1117,7 +1151,8 @@ test "with no helium none goes into nitrox, and the savings come before the warn
 }
 
 test "supplies that can't make the fill name an order that can, if there is one" with scenarios {
-  input = "40\n21/35\n232\n21/35\n\n\n\n1\nhelium 200\nbank 232\n"
+  job = Answers { pressure: "40", mix: "21/35", working: "232", target: "21/35", order: "1" }
+  input = "{job}helium 200\nbank 232\n"
   expected = """
     No plan: the supplies can't make this fill in this order.
     The order oxygen, 32.0% nitrox, helium has a plan.
@@ -1134,7 +1169,8 @@ test "supplies that can't make the fill name an order that can, if there is one"
 }
 
 test "fuller supplies may save all, some or none of a bleed-down" with scenarios {
-  input = "150\n50/0\n200\n80/0\n\n\n\n1\noxygen 180\nn\noxygen 200\nn\n"
+  job = Answers { pressure: "150", mix: "50/0", working: "200", target: "80/0", order: "1" }
+  input = "{job}oxygen 180\nn\noxygen 200\nn\n"
   expected = """
     No plan: the supplies can't make this fill in this order.
     No other order has a plan.
@@ -1156,7 +1192,16 @@ test "fuller supplies may save all, some or none of a bleed-down" with scenarios
 }
 
 test "a tolerance of 0 says what 0.1 would save, and no other tolerance does" with scenarios {
-  input = "200\n18/45\n232\n18/45\n\n0\n\n1\nn\ntolerance 0.1\ntarget 21/35\nn\n"
+  job = Answers {
+    pressure: "200",
+    mix: "18/45",
+    working: "232",
+    target: "18/45",
+    tolerance: "0",
+    order: "1",
+  }
+
+  input = "{job}n\ntolerance 0.1\ntarget 21/35\nn\n"
   expected = """
     The target can't be reached from what's in the cylinder.
     The smallest bleed-down is 126.0 bar, from 200.0 to 74.0 bar.
@@ -1184,6 +1229,7 @@ fn logged_gases() -> Text {
 
 test "skip replans without the small step, and the log has the steps that were given"
     with scenarios {
+  job = Answers { pressure: "0", mix: "21/0", working: "232", target: "21/35", order: "1" }
   expected = """
 
     Cylinder: 0.0 bar of 21.0/0.0, working pressure 232.0 bar
@@ -1204,8 +1250,7 @@ test "skip replans without the small step, and the log has the steps that were g
 
     """
   with_tool(() => {
-    output =
-      output_for("0\n21/0\n232\n21/35\n\n\n\n1\nskip 3\nlog\nTwin 12\n20.9/35.1\n", "--topup 32")
+    output = output_for("{job}skip 3\n{log_as("Twin 12", "20.9/35.1")}", "--topup 32")
     expect output.contains("2. Add oxygen to 81.9 bar (+0.7)") and output.ends_with(expected)
     expect logged_gases() == "0.0|81.2|0.0|0.0|150.8|20.8/35.0|"
   })
@@ -1213,7 +1258,8 @@ test "skip replans without the small step, and the log has the steps that were g
 
 test "a step of exactly the skip figure stays, and a skipped step takes its warnings with it"
     with scenarios {
-  input = "0\n21/0\n232\n21/35\n\n\n\n2\nskip 0.8\nlog\nTwin 12\n\nskip 0\n0\n21/0\n"
+  job = Answers { pressure: "0", mix: "21/0", working: "232", target: "21/35", order: "2" }
+  input = "{job}skip 0.8\n{log_as("Twin 12")}skip 0\n0\n21/0\n"
   whole = """
     1. Add oxygen to 0.7 bar (+0.7), giving 100.0/0.0
        WARNING: oxygen is above the equipment's 40.0% limit in step 1.
@@ -1236,7 +1282,9 @@ test "a step of exactly the skip figure stays, and a skipped step takes its warn
 }
 
 test "new keeps the skip figure, and a gas that wasn't needed has no line" with scenarios {
-  input = "100\n20.9/0\n232\n21/0\n\n\n\n1\nnew\n230\n21/35\n232\n21/35\n\n\n\n6\nnew\n{top_up}"
+  air = Answers { pressure: "100", mix: "20.9/0", working: "232", target: "21/0", order: "1" }
+  trimix = Answers { pressure: "230", mix: "21/35", working: "232", target: "21/35", order: "6" }
+  input = "{air}new\n{trimix}new\n{no_bleed}"
   expected = """
     1. Add air to 232.0 bar (+132.0), giving 21.0/0.0
     Skipped: 0.1 bar of oxygen.
@@ -1256,7 +1304,8 @@ test "new keeps the skip figure, and a gas that wasn't needed has no line" with 
 }
 
 test "a step is skipped after a bleed-down" with scenarios {
-  input = "150\n20.6/60\n232\n21/35\n\n\n\n1\ny\nlog\nTwin 12\n\n"
+  job = Answers { pressure: "150", mix: "20.6/60", working: "232", target: "21/35", order: "1" }
+  input = "{job}y\n{log_as("Twin 12")}"
   expected = """
     The target can't be reached from what's in the cylinder.
     The smallest bleed-down is 12.8 bar, from 150.0 to 137.2 bar.
@@ -1273,7 +1322,8 @@ test "a step is skipped after a bleed-down" with scenarios {
 }
 
 test "the skip figure is refused, asked for and listed like the others" with scenarios {
-  opening = "60\n31.8/0\n200\n32/0\n\n\n\n3\ntopup 32\n"
+  job = Answers { pressure: "60", mix: "31.8/0", working: "200", target: "32/0", order: "3" }
+  opening = "{job}topup 32\n"
   bad = "Enter a pressure from 0 to 10 bar, in whole tenths."
   question = "Skip additions below (bar) [0.0]:\n"
   help = """
@@ -1300,7 +1350,16 @@ test "the skip figure is refused, asked for and listed like the others" with sce
 
 test "air that goes into pure oxygen has a warning, whether a skip or a supply is why"
     with scenarios {
-  input = "199\n100/0\n200\n100/0\n\n\n100\n1\nskip 0\npressure 100\noxygen 199\nlog\nA\n\n"
+  job = Answers {
+    pressure: "199",
+    mix: "100/0",
+    working: "200",
+    target: "100/0",
+    limit: "100",
+    order: "1",
+  }
+
+  input = "{job}skip 0\npressure 100\noxygen 199\n{log_as("A")}"
   expected = """
     1. Add air to 200.0 bar (+1.0), giving 99.6/0.0
        WARNING: step 1 adds nitrogen, and the target has none.
@@ -1322,7 +1381,16 @@ test "air that goes into pure oxygen has a warning, whether a skip or a supply i
 }
 
 test "helium that goes into nitrox has a warning, after the one about oxygen" with scenarios {
-  input = "160\n35.5/0\n200\n32/0\n\n\n35\n1\ntarget 32/0.5\n"
+  job = Answers {
+    pressure: "160",
+    mix: "35.5/0",
+    working: "200",
+    target: "32/0",
+    limit: "35",
+    order: "1",
+  }
+
+  input = "{job}target 32/0.5\n"
   expected = """
     1. Add helium to 161.0 bar (+1.0), giving 35.3/0.6
        WARNING: oxygen is above the equipment's 35.0% limit in step 1.
@@ -1431,7 +1499,7 @@ fn is_about_cylinder(line: Str) -> Bool {
 
 test "any sitting plans from the last readings, and logs each agreed plan once" (turns: Turns)
     with scenarios {
-  var job = small_job, can_log = true, input = answers_for(small_job), fills = List<Job>()
+  var job = small_job, can_log = true, input = "{answers_for(small_job)}", fills = List<Job>()
   var reminder: Text? = none
   var cylinder_lines = cylinder_lines_for(job)
   last_turn = Turn { move: :log, is_high: true, agrees: true, gauge: 0, analysed: job.mix }
