@@ -148,6 +148,11 @@ fn plans_in(output: Str) -> List<Text> {
   lines
 }
 
+// Runs a session, whose plans have to be just these lines.
+fn expect_plans(input: Str, expected: Str, options: Str = "") {
+  expect plans_in(output_for(input, options)).join("\n") == expected
+}
+
 test "changing a figure gives the same plan as entering it that way" with scenarios {
   nitrox = Answers { ..air_fill, target: "32/0" }
   (change, entered) = each(
@@ -1096,7 +1101,7 @@ test "a helium supply that's too low costs a bleed-down" with scenarios {
     4. Add air to 232.0 bar (+61.5), giving 18.0/44.5
     Result: 232.0 bar of 18.0/44.5. Analyse it before use.
     """
-  with_tool(() => { expect plans_in(output_for(input)).join("\n") == expected })
+  with_tool(() => expect_plans(input, expected))
 }
 
 test "a suggested order gives the saving that was promised" with scenarios {
@@ -1114,9 +1119,7 @@ test "a suggested order gives the saving that was promised" with scenarios {
     3. Add air to 232.0 bar (+64.1), giving 18.0/45.0
     Result: 232.0 bar of 18.0/45.0. Analyse it before use.
     """
-  with_tool(() => {
-    expect plans_in(output_for(input, "--helium 180 --oxygen 140")).join("\n") == expected
-  })
+  with_tool(() => expect_plans(input, expected, "--helium 180 --oxygen 140"))
 }
 
 test "with no helium none goes into nitrox, and the savings come before the warning"
@@ -1147,7 +1150,7 @@ test "with no helium none goes into nitrox, and the savings come before the warn
        WARNING: oxygen is above the equipment's 40.0% limit in step 2.
     Result: 200.0 bar of 32.5/0.0. Analyse it before use.
     """
-  with_tool(() => { expect plans_in(output_for(input)).join("\n") == expected })
+  with_tool(() => expect_plans(input, expected))
 }
 
 test "supplies that can't make the fill name an order that can, if there is one" with scenarios {
@@ -1163,9 +1166,7 @@ test "supplies that can't make the fill name an order that can, if there is one"
     3. Add 32.0% nitrox to 232.0 bar (+124.2), giving 21.0/35.0
     Result: 232.0 bar of 21.0/35.0. Analyse it before use.
     """
-  with_tool(() => {
-    expect plans_in(output_for(input, "--bank 200 --topup 32")).join("\n") == expected
-  })
+  with_tool(() => expect_plans(input, expected, "--bank 200 --topup 32"))
 }
 
 test "fuller supplies may save all, some or none of a bleed-down" with scenarios {
@@ -1186,9 +1187,7 @@ test "fuller supplies may save all, some or none of a bleed-down" with scenarios
     Bleed down to 82.0 bar? [y/n]
     No plan: the bleed-down was declined.
     """
-  with_tool(() => {
-    expect plans_in(output_for(input, "--oxygen 100")).join("\n") == expected
-  })
+  with_tool(() => expect_plans(input, expected, "--oxygen 100"))
 }
 
 test "a tolerance of 0 says what 0.1 would save, and no other tolerance does" with scenarios {
@@ -1217,7 +1216,7 @@ test "a tolerance of 0 says what 0.1 would save, and no other tolerance does" wi
     Bleed down to 180.9 bar? [y/n]
     No plan: the bleed-down was declined.
     """
-  with_tool(() => { expect plans_in(output_for(input)).join("\n") == expected })
+  with_tool(() => expect_plans(input, expected))
 }
 
 // Returns the cells that skipping can change, in the log's only row.
@@ -1275,8 +1274,7 @@ test "a step of exactly the skip figure stays, and a skipped step takes its warn
     Result: 232.0 bar of 20.8/35.0. Analyse it before use.
     """
   with_tool(() => {
-    expect plans_in(output_for(input, "--topup 32 --skip 0.7")).join("\n")
-      == "{whole}\n{shorter}\n{whole}"
+    expect_plans(input, "{whole}\n{shorter}\n{whole}", "--topup 32 --skip 0.7")
     expect logged_gases() == "0.0|81.2|0.0|0.0|150.8|20.8/35.0|"
   })
 }
@@ -1298,9 +1296,7 @@ test "new keeps the skip figure, and a gas that wasn't needed has no line" with 
     3. Add air to 232.0 bar (+64.1), giving 18.0/45.0
     Result: 232.0 bar of 18.0/45.0. Analyse it before use.
     """
-  with_tool(() => {
-    expect plans_in(output_for(input, "--skip 3")).join("\n") == expected
-  })
+  with_tool(() => expect_plans(input, expected, "--skip 3"))
 }
 
 test "a step is skipped after a bleed-down" with scenarios {
@@ -1316,7 +1312,7 @@ test "a step is skipped after a bleed-down" with scenarios {
     Result: 232.0 bar of 20.8/35.5. Analyse it before use.
     """
   with_tool(() => {
-    expect plans_in(output_for(input, "--skip 2")).join("\n") == expected
+    expect_plans(input, expected, "--skip 2")
     expect logged_gases() == "12.8|0.0|0.0|94.8|0.0|20.8/35.5|"
   })
 }
@@ -1375,7 +1371,7 @@ test "air that goes into pure oxygen has a warning, whether a skip or a supply i
     Result: 200.0 bar of 99.6/0.0. Analyse it before use.
     """
   with_tool(() => {
-    expect plans_in(output_for(input, "--skip 3")).join("\n") == expected
+    expect_plans(input, expected, "--skip 3")
     expect logged_gases() == "0.0|0.0|99.0|1.0|0.0|99.6/0.0|"
   })
 }
@@ -1404,7 +1400,7 @@ test "helium that goes into nitrox has a warning, after the one about oxygen" wi
        WARNING: oxygen is above the equipment's 35.0% limit in step 2.
     Result: 200.0 bar of 32.5/0.5. Analyse it before use.
     """
-  with_tool(() => { expect plans_in(output_for(input)).join("\n") == expected })
+  with_tool(() => expect_plans(input, expected))
 }
 
 type Move =
