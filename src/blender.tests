@@ -24,6 +24,14 @@ pub fn gas_names(job: Job) -> List<Text> {
   job.order.name.split('_').map(gas => if gas == "topup" { topup_name(job) } else { Text(gas) })
 }
 
+pub fn order_name(job: Job) -> Text { gas_names(job).join(", ") }
+
+// Returns the line that has to come before any plan, if there is one.
+pub fn overfill_warning(job: Job) -> List<Text> {
+  if job.pressure <= job.working_pressure { return [] }
+  ["WARNING: the cylinder is above its working pressure of {job.working_pressure} bar."]
+}
+
 fn to_tenths(text: Str) -> Int { text.replace(".", "").to_int() else panic("not a pressure") }
 
 pub fn Cylinder.mix(self) -> Text {

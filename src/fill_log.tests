@@ -4,7 +4,7 @@ import ./gas { parse_mix }
 import ./job { Job }
 import ./log_text { NotALog }
 import ./plan { make_plan }
-import ./samples { top_up, with_nitrox }
+import ./samples { old_header, top_up, with_nitrox }
 
 fn fill_of(job: Job, cylinder: Str, analysed: Mix?) -> Fill {
   Fill { plan: make_plan(job), cylinder, analysed, finished: Moment.epoch() }
@@ -213,10 +213,6 @@ test "the top-up gas is logged as air or as nitrox, and never as both"
   append("log", fill_of(with_nitrox(top_up(60, "21.1/0", "21.1/0", 232), 21.1), "A", none))
   expect last_values(names) == ["0.0", "172.0", "helium, oxygen, 21.1% nitrox"]
 }
-
-const old_header =
-  "time,cylinder,working_bar,start_bar,start_mix,bled_bar,helium_bar,oxygen_bar,air_bar,order,"
-    + "fill_bar,target_mix,tolerance,planned_mix,analysed_mix,oxygen_limit,warnings"
 
 test "an older log gets the nitrox column once, and keeps every other byte"
     with Fs, Disk, FileInfo, FileControl = FakeDisk.new() {

@@ -6,24 +6,21 @@ import server/scenarios {
   HostProcess, becomes_true, check_concurrent, main_host, power_loss, read_file, read_file_bytes,
   run_command, start_command, write_file,
 }
-import ./blender { Cylinder, follow, from_tenths, gas_names }
+import ./blender { Cylinder, follow, from_tenths, gas_names, order_name, overfill_warning }
 import ./gas { Bar, Mix, SkipPressure, parse_mix }
 import ./job { Job, Order }
 import ./plan { Plan, make_plan }
-import ./samples { Blend, edge_jobs, with_nitrox, with_skip }
+import ./samples { Blend, edge_jobs, old_header, small_job, with_nitrox, with_skip }
 import ./scenes/answers {
   Answers, agreed_example, air_fill, answers_for, example, log_as, needs_bleed, no_bleed,
   options_for,
 }
-
-fn with_tool(scene: fn()) { scenarios.run(main, autostart: false, scene) }
-
-// Returns what a session prints, which has to end well.
-fn output_for(input: [u8], options: Str = "") -> Text {
-  finished = run_command(options, input)
-  expect (finished.exit_code, finished.stderr) == (0, "")
-  finished.stdout
+import ./scenes/console {
+  expect_plans, last_worksheet, logged, logged_amounts, logged_gases, output_for, plans_in,
+  reply_to, sheet_for,
 }
+
+pub fn with_tool(scene: fn()) { scenarios.run(main, autostart: false, scene) }
 
 test "a whole session" with scenarios {
   expected = """
@@ -125,32 +122,6 @@ test "input that ends at a question is a failure" with scenarios {
     expect finished.exit_code == 1
     expect finished.stderr == "trimix: stopped before the question was answered\n"
   })
-}
-
-// Returns what's printed in answer to these lines, once the opening's job has been planned.
-fn reply_to(lines: Str, opening: Str = "{no_bleed}") -> Text {
-  output_for("{opening}{lines}").strip_prefix(output_for(opening)) else panic("both begin the same")
-}
-
-// Returns the last worksheet in a session's output.
-fn last_worksheet(output: Str) -> Text {
-  output.split_text("\nCylinder: ").last() else panic("a split has at least one part")
-}
-
-// Returns the lines that answer each job's figures, as far as the next command.
-fn plans_in(output: Str) -> List<Text> {
-  var lines = List<Text>()
-  for sheet in output.split_text("\nCylinder: ").list()[1..] {
-    [_, plan, ..] = sheet.split_text("\n\n").list() else panic("a blank line follows the figures")
-    for line in plan.lines() { lines.push(line) }
-  }
-
-  lines
-}
-
-// Runs a session, whose plans have to be just these lines.
-fn expect_plans(input: Str, expected: Str, options: Str = "") {
-  expect plans_in(output_for(input, options)).join("\n") == expected
 }
 
 test "changing a figure gives the same plan as entering it that way" with scenarios {
@@ -311,14 +282,6 @@ test "a dumb terminal gets whole lines" with scenarios {
   })
 }
 
-// Returns one column of a log.
-fn logged(path: Str, column: Str) -> List<Text> {
-  var reader = csv.named_reader(read_file(path) else return [], ',')
-  var cells = List<Text>()
-  while reader.next() { cells.push(reader.get(column) else panic("no such column")) }
-  cells
-}
-
 test "the plan that was last shown is logged, once" with scenarios {
   with_tool(() => {
     reply = reply_to("fill 200\nlog\nTwin 12\n18\n18.2/44.8\nlog\n")
@@ -383,8 +346,6 @@ test "two consoles can share a log" with scenarios {
   })
 }
 
-fn order_name(job: Job) -> Text { gas_names(job).join(", ") }
-
 // Enters the job, agrees to any bleed-down, follows the lines that are printed, and logs the fill.
 fn fill_and_log(job: Job) {
   // If there's no question, the y is just an unknown command.
@@ -406,12 +367,6 @@ fn fill_and_log(job: Job) {
   cylinder = follow(job, lines[first_step..])
   expect lines[..first_step] == overfill_warning(job) + offer_of_bleed(job, cylinder.bled)
   expect_logged(job, cylinder)
-}
-
-// Returns the line that has to come before any plan, if there is one.
-fn overfill_warning(job: Job) -> List<Text> {
-  if job.pressure <= job.working_pressure { return [] }
-  ["WARNING: the cylinder is above its working pressure of {job.working_pressure} bar."]
 }
 
 // Returns the lines that have to come before the steps, if they bleed off this many tenths.
@@ -500,11 +455,6 @@ test "the least bleed-down can be declined" with scenarios {
   })
 }
 
-// Returns where each logged fill started, what it bled off and how much helium it added.
-fn logged_amounts() -> List<List<Text>> {
-  ["start_bar", "bled_bar", "helium_bar"].map(column => logged("fills.csv", column))
-}
-
 test "a replan after a bleed-down doesn't count on the gas that's gone" with scenarios {
   expected = """
     You agreed to bleed down from 150.0 to 117.6 bar, so read the gauge again.
@@ -539,12 +489,6 @@ const read_again =
   "You agreed to bleed down from 150.0 to 117.6 bar, so read the gauge again.\n{ask_pressure}"
 
 const bad_pressure = "Enter a pressure from 0 to 1000 bar, in whole tenths, such as 82.5.\n"
-
-// Returns what a session prints once its job has been entered.
-fn sheet_for(job: Answers, then: Str = "") -> Text {
-  output_for("{job}{then}").cut_text("Fill order [1]:\n").1
-    else panic("the order is asked for last")
-}
 
 test "after a yes, a replan asks for the pressure after its own question" with scenarios {
   (command, entered) = each(
@@ -810,10 +754,6 @@ test "a fill follows the log's columns after one has been added" with scenarios 
     expect logged("fills.csv", "owner") == ["Bo", ""]
   })
 }
-
-const old_header =
-  "time,cylinder,working_bar,start_bar,start_mix,bled_bar,helium_bar,oxygen_bar,air_bar,order,"
-    + "fill_bar,target_mix,tolerance,planned_mix,analysed_mix,oxygen_limit,warnings"
 
 // The answers that fill an empty cylinder with air and log it, and the older columns that they
 // give.
@@ -1219,13 +1159,6 @@ test "a tolerance of 0 says what 0.1 would save, and no other tolerance does" wi
   with_tool(() => expect_plans(input, expected))
 }
 
-// Returns the cells that skipping can change, in the log's only row.
-fn logged_gases() -> Text {
-  ["bled_bar", "helium_bar", "oxygen_bar", "air_bar", "nitrox_bar", "planned_mix", "warnings"]
-    .flat_map(column => logged("fills.csv", column))
-    .join("|")
-}
-
 test "skip replans without the small step, and the log has the steps that were given"
     with scenarios {
   job = Answers { pressure: "0", mix: "21/0", working: "232", target: "21/35", order: "1" }
@@ -1471,14 +1404,6 @@ fn Turn.apply_to(self, edit job: Job) -> Text {
     :typo => if @is_high { "fill 20.05\n" } else { "help\n" }
     :log => "log\n"
   }
-}
-
-const small_job = Job {
-  pressure: 8,
-  mix: Mix { oxygen: 21, helium: 35 },
-  working_pressure: 23.2,
-  target: Mix { oxygen: 18, helium: 45 },
-  fill_pressure: 20,
 }
 
 fn cylinder_lines_for(job: Job) -> List<Text> {

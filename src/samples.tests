@@ -1,4 +1,4 @@
-// Jobs for the tests of several modules.
+// Jobs and other samples for the tests of several modules.
 import ./gas {
   Bar, FillPressure, Mix, Percent, Pressure, Share, SkipPressure, Supply, TopupShare, parse_mix,
 }
@@ -22,6 +22,15 @@ pub fn with_nitrox(job: Job, topup: TopupShare) -> Job {
 
 pub fn with_skip(job: Job, skip: SkipPressure) -> Job {
   Job { ..job, panel: Panel { ..job.panel, skip } }
+}
+
+// A trimix top-up at low pressures, which are quick to search.
+pub const small_job = Job {
+  pressure: 8,
+  mix: Mix { oxygen: 21, helium: 35 },
+  working_pressure: 23.2,
+  target: Mix { oxygen: 18, helium: 45 },
+  fill_pressure: 20,
 }
 
 // Jobs that have a plan, and are at the edges of what's printed and logged.
@@ -112,3 +121,8 @@ pub fn Blend.job_with_least_supplies(self) -> Job {
 
   job
 }
+
+// The log's first row, from before it had `nitrox_bar`.
+pub const old_header =
+  "time,cylinder,working_bar,start_bar,start_mix,bled_bar,helium_bar,oxygen_bar,air_bar,order,"
+    + "fill_bar,target_mix,tolerance,planned_mix,analysed_mix,oxygen_limit,warnings"
