@@ -36,6 +36,9 @@ pub const agreed_example = "{example}y\n"
 // The `log` command, with the answers to its questions.
 pub fn log_as(cylinder: Str, analysed: Str = "") -> Text { "log\n{cylinder}\n{analysed}\n" }
 
+// A whole sitting, which fills an empty cylinder with air and logs it.
+pub const log_air = "{air_fill}{log_as("A")}"
+
 pub fn answers_for(job: Job) -> Answers {
   Answers {
     pressure: "{job.pressure}",
