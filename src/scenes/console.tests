@@ -3,6 +3,9 @@ import csv
 import server/scenarios { read_file, run_command }
 import ./answers { Answers, no_bleed }
 
+pub const output_lost =
+  "trimix: standard output couldn't be written, so nothing more is planned or logged"
+
 // Returns what a session prints, which has to end well.
 pub fn output_for(input: [u8], options: Str = "") -> Text {
   finished = run_command(options, input)
