@@ -9,11 +9,10 @@ const ask_mix = "Measured mix (oxygen/helium %):\n"
 const bad_pressure = "Enter a pressure from 0 to 1000 bar, in whole tenths, such as 82.5.\n"
 const bad_mix = "Enter the oxygen and helium percentages, such as 18/45, or 32/0 for nitrox."
 
+const fill_is_finished = "That fill is finished, so read the gauge and analyse the cylinder again."
+
 const read_again =
   "You agreed to bleed down from 150.0 to 117.6 bar, so read the gauge again.\n{ask_pressure}"
-
-pub const fill_is_finished =
-  "That fill is finished, so read the gauge and analyse the cylinder again."
 
 test "a replan after a bleed-down doesn't count on the gas that's gone" with scenarios {
   expected = """

@@ -1,14 +1,13 @@
 // Generated lists of commands, against a model of what the console asks for and logs.
 import server/scenarios
 import ../blender { order_name, overfill_warning }
-import ../gas { Bar, Mix, parse_mix }
+import ../gas { Bar, Mix, Pressure, parse_mix }
 import ../job { Job }
 import ../main { with_tool }
-import ../plan { Plan, make_plan }
+import ../plan { make_plan }
 import ../samples { small_job }
 import ./answers { answers_for }
 import ./console { logged, output_for }
-import ./replans { fill_is_finished }
 
 type Move =
   | pressure
@@ -80,6 +79,94 @@ fn Turn.apply_to(self, edit job: Job) -> Text {
   }
 }
 
+type Stage = as_entered | agreed(from: Pressure, to: Pressure) | finished
+
+// The model of a sitting. It gathers what the blender types, and what has to come of that.
+type Sitting {
+  job: Job,
+  stage: Stage = :as_entered,
+  can_log: Bool = true,
+  input: Text,
+  cylinder_lines: List<Text>,
+  fills: List<Job> = [],
+}
+
+// The job has to have a plan with no bleed-down.
+fn Sitting.new(job: Job) -> Sitting {
+  Sitting { job, input: "{answers_for(job)}", cylinder_lines: cylinder_lines_for(job) }
+}
+
+fn Sitting.play(edit self, turn: Turn) {
+  @input.add(turn.apply_to(edit @job))
+  match turn.move {
+    :typo => {}
+    :log => if @can_log { @log_fill() }
+    :new => @see_plan(turn)
+    else => {
+      @give_readings(turn)
+      @see_plan(turn)
+    }
+  }
+}
+
+fn Sitting.log_fill(edit self) {
+  @input.add("A\n\n")
+  @fills.push(@job)
+  @stage = :finished
+  @can_log = false
+}
+
+// Answers the questions about the cylinder that come between a command and its plan.
+fn Sitting.give_readings(edit self, turn: Turn) {
+  match @stage {
+    :as_entered => {
+      if turn.move is :ask_pressure { @give_pressure(turn) }
+      if turn.move is :ask_mix { @give_mix(turn) }
+    }
+    :agreed(from, to) => {
+      if turn.move is :ask_mix { @give_mix(turn) }
+      if turn.move is not :pressure {
+        @cylinder_lines.push(
+          "You agreed to bleed down from {from} to {to} bar, so read the gauge again."
+        )
+        @give_pressure(turn)
+      }
+    }
+    :finished => {
+      @cylinder_lines.push(
+        "That fill is finished, so read the gauge and analyse the cylinder again."
+      )
+      if turn.move is not :pressure { @give_pressure(turn) }
+      if turn.move is not :mix { @give_mix(turn) }
+    }
+  }
+}
+
+fn Sitting.give_pressure(edit self, turn: Turn) {
+  @job.pressure = turn.gauge
+  @input.add("{turn.gauge}\n")
+}
+
+fn Sitting.give_mix(edit self, turn: Turn) {
+  @job.mix = turn.analysed
+  @input.add("{turn.analysed}\n")
+}
+
+// Answers the question about a bleed-down, if the job's plan has one.
+fn Sitting.see_plan(edit self, turn: Turn) {
+  @cylinder_lines.append(cylinder_lines_for(@job))
+  @stage = :as_entered
+  @can_log = false
+  plan = make_plan(@job) catch _ { return }
+  if plan.kept < @job.pressure {
+    @input.add(if turn.agrees { "y\n" } else { "n\n" })
+    if not turn.agrees { return }
+    @stage = :agreed(@job.pressure, plan.kept)
+  }
+
+  @can_log = true
+}
+
 fn cylinder_lines_for(job: Job) -> List<Text> {
   line = "Cylinder: {job.pressure} bar of {job.mix}, working pressure {job.working_pressure} bar"
   [line] + overfill_warning(job)
@@ -88,58 +175,16 @@ fn cylinder_lines_for(job: Job) -> List<Text> {
 fn is_about_cylinder(line: Str) -> Bool {
   line.starts_with("Cylinder: ")
     or line.starts_with("You agreed")
-    or line == fill_is_finished
+    or line.starts_with("That fill is finished")
     or line.contains("its working pressure")
 }
 
 test "any sitting plans from the last readings, and logs each agreed plan once" (turns: Turns)
     with scenarios {
-  var job = small_job, can_log = true, input = "{answers_for(small_job)}", fills = List<Job>()
-  var reminder: Text? = none
-  var cylinder_lines = cylinder_lines_for(job)
-  last_turn = Turn { move: :log, is_high: true, agrees: true, gauge: 0, analysed: job.mix }
-  for turn in turns + [last_turn] {
-    input.add(turn.apply_to(edit job))
-    if turn.move is :log {
-      if can_log {
-        input.add("A\n\n")
-        fills.push(job)
-        reminder = fill_is_finished
-      }
-
-      can_log = false
-    } else if turn.move is not :typo {
-      is_finished = reminder == fill_is_finished and turn.move is not :new
-      if turn.move is :pressure | :new and not is_finished { reminder = none }
-      if reminder is some(line) { cylinder_lines.push(line) }
-
-      // Unless the fill is finished, `mix` asks its own question before a bleed-down's.
-      gives_mix = turn.move is :ask_mix or (is_finished and turn.move is not :mix)
-      if gives_mix { job.mix = turn.analysed }
-      if gives_mix and not is_finished { input.add("{job.mix}\n") }
-      if turn.move is :ask_pressure or (reminder is not none and turn.move is not :pressure) {
-        job.pressure = turn.gauge
-        input.add("{turn.gauge}\n")
-      }
-
-      if gives_mix and is_finished { input.add("{job.mix}\n") }
-
-      reminder = none
-      cylinder_lines.append(cylinder_lines_for(job))
-      plan: Plan? = some(make_plan(job)) catch _ { none }
-      is_asked = plan is some(found) and found.kept < job.pressure
-      if is_asked {
-        input.add(if turn.agrees { "y\n" } else { "n\n" })
-      }
-
-      if is_asked and turn.agrees and plan is some(found) {
-        reminder = "You agreed to bleed down from {job.pressure} to {found.kept} bar, "
-          + "so read the gauge again."
-      }
-
-      can_log = plan is not none and (turn.agrees or not is_asked)
-    }
-  }
+  last_turn = Turn { move: :log, is_high: true, agrees: true, gauge: 0, analysed: small_job.mix }
+  var sitting = Sitting(small_job)
+  for turn in turns + [last_turn] { sitting.play(turn) }
+  Sitting { input, cylinder_lines, fills, .. } = sitting
 
   with_tool(() => {
     output = output_for(input)
