@@ -1,7 +1,7 @@
 // Entering a job's figures, and changing them by a command.
 import server/scenarios
 import ../main { with_tool }
-import ./answers { Answers, air_fill, no_bleed }
+import ./answers { Answers, air_fill, example, no_bleed }
 import ./console { last_worksheet, output_for, plans_in, reply_to }
 
 test "each default can be overridden" with scenarios {
@@ -35,6 +35,51 @@ test "a bad answer is asked for again" with scenarios {
     expect output.count("Enter the oxygen and helium percentages") == 1
     expect output.count("Enter a number from 1 to 6.") == 2
     expect output.contains("3. Add air to 232.0 bar (+64.1)")
+  })
+}
+
+test "each bad answer is told what's wrong with it" with scenarios {
+  retried = Answers {
+    pressure: "150.25\n 150 ",
+    mix: "10\n60/60\n10 / 70",
+    working: "0\n232",
+    target: "21/35",
+    fill: "200",
+    tolerance: "101\n",
+    order: "7\n3",
+  }
+
+  expected = """
+    Trimix top-up console. Enter by itself takes the value in [brackets].
+    Cylinder pressure now (bar):
+    Enter a pressure from 0 to 1000 bar, in whole tenths, such as 82.5.
+    Cylinder pressure now (bar):
+    Measured mix (oxygen/helium %):
+    Enter the oxygen and helium percentages, such as 18/45, or 32/0 for nitrox.
+    Measured mix (oxygen/helium %):
+    Oxygen and helium can't add up to more than 100%.
+    Measured mix (oxygen/helium %):
+    Working pressure (bar):
+    Enter a pressure from 0.1 to 1000 bar, in whole tenths, such as 232.
+    Working pressure (bar):
+    Target mix (oxygen/helium %):
+    Fill pressure (bar) [232.0]:
+    Tolerance (percentage points) [0.5]:
+    Enter a percentage from 0 to 100, in whole tenths.
+    Tolerance (percentage points) [0.5]:
+    Equipment's oxygen limit (%) [40.0]:
+      1) helium, oxygen, air
+      2) oxygen, helium, air
+      3) helium, air, oxygen
+      4) oxygen, air, helium
+      5) air, helium, oxygen
+      6) air, oxygen, helium
+    Fill order [1]:
+    Enter a number from 1 to 6.
+    Fill order [1]:
+    """
+  with_tool(() => {
+    expect output_for("{retried}n\n").cut_text("\n\n").0 == expected
   })
 }
 
@@ -76,6 +121,50 @@ test "a bad change or an unknown command changes nothing" with scenarios {
     )
     expect reply.count("That isn't a command.") == 1
     expect last_worksheet(reply) == last_worksheet(output_for("{no_bleed}"))
+  })
+}
+
+test "a yes, a no and a command can be in capitals, and anything else is refused" with scenarios {
+  job = Answers { ..example, fill: "200", order: "3" }
+  expected = """
+    Bleed down to 101.4 bar? [y/n]
+    Enter y or n.
+    Bleed down to 101.4 bar? [y/n]
+    Enter y or n.
+    Bleed down to 101.4 bar? [y/n]
+    No plan: the bleed-down was declined.
+
+    Command (or help):
+    There's no plan to log. Type plan to plan again, or new for another cylinder.
+
+    Command (or help):
+    That isn't a command. Type help for a list.
+
+    Command (or help):
+    That isn't a command. Type help for a list.
+
+    Command (or help):
+
+    Command (or help):
+
+    Cylinder: 150.0 bar of 10.0/70.0, working pressure 232.0 bar
+    Target:   200.0 bar of 21.0/35.0, tolerance 0.5
+    Order:    helium, air, oxygen, with an oxygen limit of 40.0%
+
+    The target can't be reached from what's in the cylinder.
+    The smallest bleed-down is 48.6 bar, from 150.0 to 101.4 bar.
+    Bleed down to 101.4 bar? [y/n]
+    1. Bleed down to 101.4 bar (-48.6)
+    2. Add air to 185.9 bar (+84.5), giving 15.0/38.2
+    3. Add oxygen to 200.0 bar (+14.1), giving 21.0/35.5
+    Result: 200.0 bar of 21.0/35.5. Analyse it before use.
+
+    Command (or help):
+
+    """
+  with_tool(() => {
+    expect output_for("{job}\nmaybe\nNo\nlog\nfil 200\nquit now\n\nPLAN\nYES\nquit\nhelp\n")
+      .ends_with(expected)
   })
 }
 

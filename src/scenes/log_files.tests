@@ -3,7 +3,7 @@ import csv
 import server/scenarios { read_file, read_file_bytes, run_command, write_file }
 import ../main { with_tool }
 import ../samples { old_header }
-import ./answers { log_air, log_as, no_bleed }
+import ./answers { air_fill, log_air, log_as, no_bleed }
 import ./console { logged, output_for, reply_to }
 
 // What `log_air` puts under the older columns, after the time.
@@ -124,4 +124,22 @@ test "a log that has every column, but in another format, is told so" with scena
   )
 
   with_tool(() => { expect refusal_of(contents) == reason })
+}
+
+test "a refused fill can be tried again, and standard output only has its questions"
+    with scenarios {
+  (header, reason, attempts) = each(
+    ("{old_header},nitrox_bar\n".replace(",", ";"), "between commas", 1),
+    ("{old_header},nitrox_bar,\"size 7\n", "quote", 2),
+  )
+
+  questions = "Cylinder's name or serial number:\nAnalysed mix (oxygen/helium %) [none]:\n"
+  with_tool(() => {
+    write_file("fills.csv", header)
+    finished = run_command("", "{air_fill}{log_as("A").repeat(attempts)}")
+    expect finished.exit_code == 1 and finished.stderr.count(reason) == attempts
+    expect finished.stdout
+      == output_for("{air_fill}") + "{questions}\nCommand (or help):\n".repeat(attempts)
+    expect read_file("fills.csv") == header
+  })
 }

@@ -37,6 +37,46 @@ test "an analysis that's off target has a warning, and is still logged" with sce
   })
 }
 
+test "a fill that's off target is logged once, and a declined replan isn't" with scenarios {
+  input = "{no_bleed}log\nTwin 12\n18\n18.6/45\nlog\nplan\n232\n18.6/45\nn\nlog\n"
+  expected = """
+    Cylinder's name or serial number:
+    Analysed mix (oxygen/helium %) [none]:
+    Enter the oxygen and helium percentages, such as 18/45, or 32/0 for nitrox.
+    Analysed mix (oxygen/helium %) [none]:
+    WARNING: the analysed mix isn't within 0.5 of 18.0/45.0.
+    The fill is logged.
+
+    Command (or help):
+    There's no plan to log. Type plan to plan again, or new for another cylinder.
+
+    Command (or help):
+    That fill is finished, so read the gauge and analyse the cylinder again.
+    Cylinder pressure now (bar):
+    Measured mix (oxygen/helium %):
+
+    Cylinder: 232.0 bar of 18.6/45.0, working pressure 232.0 bar
+    Target:   232.0 bar of 18.0/45.0, tolerance 0.5
+    Order:    helium, oxygen, air, with an oxygen limit of 40.0%
+
+    The target can't be reached from what's in the cylinder.
+    The smallest bleed-down is 1.3 bar, from 232.0 to 230.7 bar.
+    Bleed down to 230.7 bar? [y/n]
+    No plan: the bleed-down was declined.
+
+    Command (or help):
+    There's no plan to log. Type plan to plan again, or new for another cylinder.
+
+    Command (or help):
+
+    """
+  with_tool(() => {
+    expect output_for(input, "--log shop.csv").ends_with(expected)
+    expect logged("shop.csv", "warnings") == ["analysed mix off target"]
+    expect read_file("fills.csv") is none
+  })
+}
+
 test "--log names the file, which later sessions add to" with scenarios {
   with_tool(() => {
     for name in ["A", "B"] {

@@ -76,6 +76,19 @@ test "a tolerance of 0 says what 0.1 would save, and no other tolerance does" wi
   with_tool(() => expect_plans(input, expected))
 }
 
+test "at a tolerance of 0, whole tenths alone can leave no plan" with scenarios {
+  job = Answers { ..no_bleed, tolerance: "0", order: "1" }
+  expected = """
+    No plan: helium, oxygen and air can't make 18.0/45.0, however much is bled off.
+    Change the target, or widen the tolerance.
+    1. Add helium to 156.4 bar (+76.4), giving 10.7/66.8
+    2. Add oxygen to 167.9 bar (+11.5), giving 16.9/62.2
+    3. Add air to 232.0 bar (+64.1), giving 18.0/45.0
+    Result: 232.0 bar of 18.0/45.0. Analyse it before use.
+    """
+  with_tool(() => expect_plans("{job}tolerance 0.1\n", expected))
+}
+
 test "a cylinder above its working pressure has a warning, plan or no plan" with scenarios {
   overfilled = Answers {
     pressure: "232.1",
@@ -129,6 +142,20 @@ test "an overfilled reading has the warning, even if the target is out of reach"
       "%\n\nWARNING: the cylinder is above its working pressure of 232.0 bar.\nNo plan: helium"
     )
   })
+}
+
+test "the oxygen warning goes by the exact mix, and not the one that's shown" with scenarios {
+  job = Answers { pressure: "0", mix: "21/0", working: "232", target: "40/0", order: "5" }
+  expected = """
+    1. Add air to 176.2 bar (+176.2), giving 21.0/0.0
+    2. Add oxygen to 232.0 bar (+55.8), giving 40.0/0.0
+       WARNING: oxygen is above the equipment's 40.0% limit in step 2.
+    Result: 232.0 bar of 40.0/0.0. Analyse it before use.
+    1. Add air to 151.9 bar (+151.9), giving 21.0/0.0
+    2. Add oxygen to 200.0 bar (+48.1), giving 40.0/0.0
+    Result: 200.0 bar of 40.0/0.0. Analyse it before use.
+    """
+  with_tool(() => expect_plans("{job}fill 200\n", expected))
 }
 
 test "air that goes into pure oxygen has a warning, whether a skip or a supply is why"

@@ -77,6 +77,36 @@ test "new keeps the skip figure, and a gas that wasn't needed has no line" with 
   with_tool(() => expect_plans(input, expected, "--skip 3"))
 }
 
+test "a small step stays until the tolerance allows for it, and new forgets the limit"
+    with scenarios {
+  nitrox = Answers {
+    pressure: "190",
+    mix: "32/0",
+    working: "230",
+    target: "32/0",
+    tolerance: "1",
+    limit: "100",
+    order: "2",
+  }
+
+  trimix = Answers { pressure: "0", mix: "21/0", working: "1000", target: "50/20" }
+  expected = """
+    1. Add oxygen to 195.6 bar (+5.6), giving 33.9/0.0
+    2. Add air to 230.0 bar (+34.4), giving 32.0/0.0
+    Result: 230.0 bar of 32.0/0.0. Analyse it before use.
+    1. Add air to 230.0 bar (+40.0), giving 30.1/0.0
+    Skipped: 5.6 bar of oxygen.
+    Result: 230.0 bar of 30.1/0.0. Analyse it before use.
+    1. Add helium to 200.0 bar (+200.0), giving 0.0/100.0
+    2. Add oxygen to 620.3 bar (+420.3), giving 67.8/32.2
+       WARNING: oxygen is above the equipment's 40.0% limit in step 2.
+    3. Add air to 1000.0 bar (+379.7), giving 50.0/20.0
+       WARNING: oxygen is above the equipment's 40.0% limit in step 3.
+    Result: 1000.0 bar of 50.0/20.0. Analyse it before use.
+    """
+  with_tool(() => expect_plans("{nitrox}tolerance 2\nnew\n{trimix}", expected, "--skip 10"))
+}
+
 test "a step is skipped after a bleed-down" with scenarios {
   job = Answers { pressure: "150", mix: "20.6/60", working: "232", target: "21/35", order: "1" }
   input = "{job}y\n{log_as("Twin 12")}"

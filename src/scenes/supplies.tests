@@ -137,3 +137,22 @@ test "fuller supplies may save all, some or none of a bleed-down" with scenarios
     """
   with_tool(() => expect_plans(input, expected, "--oxygen 100"))
 }
+
+test "with a short supply, bleeding too far can leave no plan" with scenarios {
+  job = Answers { pressure: "200", mix: "18/45", working: "232", target: "21/35", order: "1" }
+  expected = """
+    The target can't be reached from what's in the cylinder.
+    The smallest bleed-down is 17.0 bar, from 200.0 to 183.0 bar.
+    Bleed down to 183.0 bar? [y/n]
+    1. Bleed down to 183.0 bar (-17.0)
+    2. Add oxygen to 189.9 bar (+6.9), giving 21.0/43.4
+    3. Add air to 232.0 bar (+42.1), giving 21.0/35.5
+    Result: 232.0 bar of 21.0/35.5. Analyse it before use.
+    No plan: the supplies can't make this fill in this order.
+    No other order has a plan.
+    1. Add oxygen to 189.9 bar (+6.9), giving 21.0/43.4
+    2. Add air to 232.0 bar (+42.1), giving 21.0/35.5
+    Result: 232.0 bar of 21.0/35.5. Analyse it before use.
+    """
+  with_tool(() => expect_plans("{job}y\nplan\n175\npressure 183\n", expected, "--helium 0"))
+}
