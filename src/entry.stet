@@ -1,8 +1,8 @@
 // Steps the blender through a job's figures.
 import ./dialog { Dialog, choose_by_number, pick, say_line }
 import ./gas {
-  BadEntry, Gas, Mix, Pressure, parse_fill_pressure, parse_mix, parse_pressure, parse_share,
-  parse_skip, parse_supply, parse_topup,
+  BadEntry, Gas, Mix, parse_fill_pressure, parse_mix, parse_pressure, parse_share, parse_skip,
+  parse_supply, parse_topup,
 }
 import ./job { Job, Order, usual_oxygen_limit, usual_tolerance }
 import ./panel { Panel }
@@ -22,6 +22,7 @@ pub table Figure | question: Str {
   skip           | "Skip additions below (bar)"
 }
 
+// Asks for all of a cylinder's figures, which leaves only the panel's.
 pub fn enter_job(edit dialog: Dialog, panel: Panel) -> Job {
   claim if succeeds {
     last parse_pressure returned reading and reading == result.pressure
@@ -31,42 +32,21 @@ pub fn enter_job(edit dialog: Dialog, panel: Panel) -> Job {
     last parse_measured_mix returned reading and reading == result.mix
   }
 
-  pressure = enter_pressure(edit dialog)
-  mix = enter_mix(edit dialog)
-  working_pressure = ask_for(edit dialog, Figure.working.question, none, parse_fill_pressure)
-  target = ask_for(edit dialog, Figure.target.question, none, parse_mix)
-  fill_pressure =
-    ask_for(edit dialog, Figure.fill.question, "{working_pressure}", parse_fill_pressure)
-  tolerance = ask_for(edit dialog, Figure.tolerance.question, "{usual_tolerance}", parse_share)
-  oxygen_limit = ask_for(edit dialog, Figure.limit.question, "{usual_oxygen_limit}", parse_share)
-  order = choose_order(:helium_oxygen_topup, panel)
-  Job {
-    pressure,
-    mix,
-    working_pressure,
-    target,
-    fill_pressure,
-    tolerance,
-    oxygen_limit,
-    order,
-    panel,
-  }
+  var job = blank_job(panel)
+  job = enter_figure(edit dialog, job, :pressure, default: none)
+  job = enter_figure(edit dialog, job, :mix, default: none)
+  job = enter_figure(edit dialog, job, :working, default: none)
+  job = enter_figure(edit dialog, job, :target, default: none)
+  job = enter_figure(edit dialog, job, :fill, default: "{job.working_pressure}")
+  job = enter_figure(edit dialog, job, :tolerance, default: "{usual_tolerance}")
+  job = enter_figure(edit dialog, job, :limit, default: "{usual_oxygen_limit}")
+  Job { ..job, order: choose_order(job.order, panel) }
 }
 
-// There's no default, since only the gauge can tell.
-pub fn enter_pressure(edit dialog: Dialog) -> Pressure {
-  claim if succeeds { last parse_pressure returned reading and reading == result }
-
-  ask_for(edit dialog, Figure.pressure.question, none, parse_pressure)
-}
-
-// There's no default, since only the analyser can tell.
-pub fn enter_mix(edit dialog: Dialog) -> Mix {
-  claim if succeeds {
-    last parse_measured_mix returned reading and reading == result
-  }
-
-  ask_for(edit dialog, Figure.mix.question, none, parse_measured_mix)
+// Its pressures and mixes only hold their places until they've been asked for.
+fn blank_job(panel: Panel) -> Job {
+  blank = Mix { oxygen: 0, helium: 0 }
+  Job { pressure: 0, mix: blank, working_pressure: 0.1, target: blank, fill_pressure: 0.1, panel }
 }
 
 // It has its own name so that a claim can tell the cylinder's mix from a target.
@@ -106,9 +86,9 @@ pub fn with_figure(job: Job, figure: Figure, text: Str) -> Job {
   }
 }
 
-// Asks for one figure again, and returns the job with the answer in it.
-pub fn reenter_figure(edit dialog: Dialog, job: Job, figure: Figure) -> Job {
-  claim before ask_for(_, question, _) { question == figure.question }
+// Asks for one figure, and returns the job with the answer in it.
+pub fn enter_figure(edit dialog: Dialog, job: Job, figure: Figure, default: Text?) -> Job {
+  claim before ask_for(_, question, offered) { question == figure.question and offered == default }
   claim figure is :pressure or parse_pressure never called
   claim if succeeds {
     if figure is :pressure {
@@ -127,8 +107,7 @@ pub fn reenter_figure(edit dialog: Dialog, job: Job, figure: Figure) -> Job {
     }
   }
 
-  current = figure.value_in(job)
-  ask_for(edit dialog, figure.question, current, text => with_figure(job, figure, text))
+  ask_for(edit dialog, figure.question, default, text => with_figure(job, figure, text))
 }
 
 // Each menu picks one gas. A menu of whole orders couldn't tell them apart as the blender types,

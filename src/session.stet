@@ -3,10 +3,7 @@ import io
 import screen_io { Interrupted }
 import ./command { describe_commands, parse_command }
 import ./dialog { Dialog, confirm, say, say_line }
-import ./entry {
-  Figure, choose_order, enter_analysis, enter_job, enter_mix, enter_pressure, reenter_figure,
-  with_figure,
-}
+import ./entry { Figure, choose_order, enter_analysis, enter_figure, enter_job, with_figure }
 import ./fill_log { Fill }
 import ./gas { Mix, Pressure, parse_pressure }
 import ./job { Job }
@@ -116,7 +113,7 @@ pub fn run(log: Path, panel: Panel) -> Bool {
       // `replan` asks for it, with no default.
       :ask(figure) if is_stale(session.progress, figure) => session.replan(edit dialog, job)
       :ask(figure) => {
-        changed = reenter_figure(edit dialog, job, figure)
+        changed = enter_figure(edit dialog, job, figure, default: figure.value_in(job))
         session.replan(edit dialog, changed)
       }
       :action(:order) => {
@@ -207,9 +204,16 @@ fn Session.replan(edit self, edit dialog: Dialog, job: Job, given: Figure? = non
     )
   }
 
-  pressure = if asks_pressure { enter_pressure(edit dialog) } else { job.pressure }
-  mix = if asks_mix { enter_mix(edit dialog) } else { job.mix }
-  self = planned(Job { ..job, pressure, mix })
+  var fresh = job
+  if asks_pressure {
+    fresh = enter_figure(edit dialog, fresh, :pressure, default: none)
+  }
+
+  if asks_mix {
+    fresh = enter_figure(edit dialog, fresh, :mix, default: none)
+  }
+
+  self = planned(fresh)
 }
 
 // Takes the job's pressure and mix on trust, so use `replan` unless the blender has just given
