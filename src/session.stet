@@ -5,16 +5,15 @@ import ./command { describe_commands, parse_command }
 import ./dialog { Dialog, confirm, say, say_line }
 import ./entry { Figure, choose_order, enter_analysis, enter_figure, enter_job, with_figure }
 import ./fill_log { Fill }
-import ./gas { Mix, Pressure, parse_pressure }
 import ./job { Job }
 import ./log_text { NotALog }
 import ./panel { Panel }
 import ./plan { Plan, make_plan }
+import ./readings {
+  Progress, asks_for_stale_reading, has_latest_pressure_and_mix, has_pressure_and_mix_since_fill,
+  has_pressure_since_bleed_down, is_stale, with_fresh_readings,
+}
 import ./worksheet
-
-// What the console knows to have become of the cylinder since the job's pressure and mix were
-// given.
-type Progress = as_entered | bleeding_to(Pressure) | finished
 
 type Session {
   job: Job,
@@ -25,31 +24,6 @@ type Session {
   claim if @plan is some(plan) { plan.job == @job }
 
 type NotLogged { reason: Text, advice: Text }
-
-// Whether every yes to a bleed-down has been followed by a reading of the cylinder's pressure.
-spec fn is_gauge_read() -> Bool {
-  after confirm returned true { parse_pressure returned _ }
-}
-
-// Whether each reading was either this pressure, or was followed by another.
-spec fn is_last_reading(pressure: Pressure) -> Bool {
-  after parse_pressure returned reading { reading == pressure or parse_pressure returned _ }
-}
-
-// Whether every finished fill has been followed by readings of both the pressure and the mix. The
-// analysis is the last of `log`'s questions.
-spec fn is_cylinder_read() -> Bool {
-  after enter_analysis returned _ {
-    parse_pressure returned _ and entry.parse_measured_mix returned _
-  }
-}
-
-// Whether each reading of the cylinder's mix was either this mix, or was followed by another.
-spec fn is_last_mix(mix: Mix) -> Bool {
-  after entry.parse_measured_mix returned reading {
-    reading == mix or entry.parse_measured_mix returned _
-  }
-}
 
 // Returns whether every write to the log succeeded.
 pub fn run(log: Path, panel: Panel) -> Bool {
@@ -62,21 +36,18 @@ pub fn run(log: Path, panel: Panel) -> Bool {
   claim never uses files except [fill_log.append]
   claim if succeeds { result == fill_log.append never failed }
 
-  // After a yes to a bleed-down, nothing is planned until the pressure has been given again, and
-  // every plan starts from the last pressure that was given.
-  claim before make_plan(job) { is_gauge_read() and is_last_reading(job.pressure) }
-  claim never uses worksheet.describe_steps except [propose_plan]
-
-  // Until then, the old pressure isn't offered as a default.
-  claim before entry.ask_for(_, question, default) {
-    if question == Figure.pressure.question and default is not none { is_gauge_read() }
+  // Nothing is planned from a stale reading, and every plan starts from the last ones given.
+  claim before make_plan(job) {
+    has_pressure_since_bleed_down()
+      and has_pressure_and_mix_since_fill()
+      and has_latest_pressure_and_mix(job)
   }
 
-  // After a finished fill, saved or not, the same goes for both the pressure and the mix.
-  claim before make_plan(job) { is_cylinder_read() and is_last_mix(job.mix) }
+  claim never uses worksheet.describe_steps except [propose_plan]
+
+  // A stale reading isn't offered as a default either.
   claim before entry.ask_for(_, question, default) {
-    is_reading = question == Figure.pressure.question or question == Figure.mix.question
-    if is_reading and default is not none { is_cylinder_read() }
+    if asks_for_stale_reading(question) { default is none }
   }
 
   var dialog = Dialog(), is_log_sound = true
@@ -88,9 +59,9 @@ pub fn run(log: Path, panel: Panel) -> Bool {
     }
 
     invariant is_log_sound == fill_log.append never failed
-    invariant if session.progress is :as_entered { is_gauge_read() }
-    invariant session.progress is :finished or is_cylinder_read()
-    invariant is_last_reading(session.job.pressure) and is_last_mix(session.job.mix)
+    invariant if session.progress is :as_entered { has_pressure_since_bleed_down() }
+    invariant session.progress is :finished or has_pressure_and_mix_since_fill()
+    invariant has_latest_pressure_and_mix(session.job)
 
     say_line("")
     line = dialog.ask("Command (or help):") catch Interrupted(_) { break }
@@ -110,12 +81,7 @@ pub fn run(log: Path, panel: Panel) -> Bool {
 
         session.replan(edit dialog, changed, given: figure)
       }
-      // `replan` asks for it, with no default.
-      :ask(figure) if is_stale(session.progress, figure) => session.replan(edit dialog, job)
-      :ask(figure) => {
-        changed = enter_figure(edit dialog, job, figure, default: figure.value_in(job))
-        session.replan(edit dialog, changed)
-      }
+      :ask(figure) => session.ask_and_replan(edit dialog, figure)
       :action(:order) => {
         order = choose_order(job.order, job.panel)
         session.replan(edit dialog, Job { ..job, order })
@@ -184,48 +150,33 @@ fn Session.log_fill(edit self, edit dialog: Dialog, log: Path) {
   }
 }
 
-// Whether the job's figure may no longer be the cylinder's. After a yes to a bleed-down, the gas
-// may or may not be gone.
-table is_stale(progress: Progress, figure: Figure) -> Bool {
-  :bleeding_to(_) | :pressure         => true
-  :finished       | :pressure or :mix => true
-  _               | _                 => false
+// Enter keeps the figure, unless it's stale. Then it's asked for like any stale reading, as a part
+// of the replan.
+fn Session.ask_and_replan(edit self, edit dialog: Dialog, figure: Figure) {
+  job = if is_stale(@progress, figure) {
+    @job
+  } else {
+    enter_figure(edit dialog, @job, figure, default: figure.value_in(@job))
+  }
+
+  @replan(edit dialog, job)
 }
 
-// First asks for each stale figure, apart from one that the command has just `given`.
+// `given` is a figure that the command has just set.
 fn Session.replan(edit self, edit dialog: Dialog, job: Job, given: Figure? = none) {
-  asks_pressure = is_stale(@progress, :pressure) and given != :pressure
-  asks_mix = is_stale(@progress, :mix) and given != :mix
-  if @progress is :finished {
-    say_line("That fill is finished, so read the gauge and analyse the cylinder again.")
-  } else if @progress is :bleeding_to(kept) and asks_pressure {
-    say_line(
-      "You agreed to bleed down from {@job.pressure} to {kept} bar, so read the gauge again."
-    )
-  }
-
-  var fresh = job
-  if asks_pressure {
-    fresh = enter_figure(edit dialog, fresh, :pressure, default: none)
-  }
-
-  if asks_mix {
-    fresh = enter_figure(edit dialog, fresh, :mix, default: none)
-  }
-
-  self = planned(fresh)
+  self = planned(with_fresh_readings(edit dialog, job, @progress, given))
 }
 
 // Takes the job's pressure and mix on trust, so use `replan` unless the blender has just given
 // both.
 fn planned(job: Job) -> Session {
   claim if succeeds {
-    (result.progress is :bleeding_to(_)) == confirm returned true
+    (result.progress is :bleeding(_, _)) == confirm returned true
   }
 
   plan = propose_plan(job)
   progress: Progress = if plan is some(shown) and shown.bleed() > 0 {
-    :bleeding_to(shown.kept)
+    :bleeding(job.pressure, shown.kept)
   } else {
     :as_entered
   }
