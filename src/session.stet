@@ -23,6 +23,19 @@ type Session {
   // A plan never outlives the figures that it was made for.
   claim if @plan is some(plan) { plan.job == @job }
 
+// `plan` is the one that was just shown, so any bleed-down in it has had a yes.
+fn Session.new(job: Job, plan: Plan?) -> Session {
+  proved require if plan is some(shown) { shown.job == job }
+
+  progress: Progress = if plan is some(shown) and shown.bleed() > 0 {
+    :bleeding(job.pressure, shown.kept)
+  } else {
+    :as_entered
+  }
+
+  Session { job, plan, progress }
+}
+
 type NotLogged { reason: Text, advice: Text }
 
 // Returns whether every write to the log succeeded.
@@ -52,7 +65,7 @@ pub fn run(log: Path, panel: Panel) -> Bool {
 
   var dialog = Dialog(), is_log_sound = true
   say_line("Trimix top-up console. Enter by itself takes the value in [brackets].")
-  var session = planned(enter_job(edit dialog, panel))
+  var session = start_cylinder(edit dialog, panel)
   loop {
     invariant if session.plan is not none {
       last propose_plan returned shown and shown == session.plan
@@ -91,13 +104,18 @@ pub fn run(log: Path, panel: Panel) -> Bool {
         io.print_error("trimix: the fill wasn't logged: {failure.reason}\n{failure.advice}")
         is_log_sound = false
       }
-      :action(:new) => session = planned(enter_job(edit dialog, job.panel))
+      :action(:new) => session = start_cylinder(edit dialog, job.panel)
       :action(:help) => say(describe_commands(job))
       :action(:quit) => break
     }
   }
 
   is_log_sound
+}
+
+fn start_cylinder(edit dialog: Dialog, panel: Panel) -> Session {
+  job = enter_job(edit dialog, panel)
+  Session(job, propose_plan(job))
 }
 
 fn Session.log_fill(edit self, edit dialog: Dialog, log: Path) {
@@ -164,24 +182,8 @@ fn Session.ask_and_replan(edit self, edit dialog: Dialog, figure: Figure) {
 
 // `given` is a figure that the command has just set.
 fn Session.replan(edit self, edit dialog: Dialog, job: Job, given: Figure? = none) {
-  self = planned(with_fresh_readings(edit dialog, job, @progress, given))
-}
-
-// Takes the job's pressure and mix on trust, so use `replan` unless the blender has just given
-// both.
-fn planned(job: Job) -> Session {
-  claim if succeeds {
-    (result.progress is :bleeding(_, _)) == confirm returned true
-  }
-
-  plan = propose_plan(job)
-  progress: Progress = if plan is some(shown) and shown.bleed() > 0 {
-    :bleeding(job.pressure, shown.kept)
-  } else {
-    :as_entered
-  }
-
-  Session { job, plan, progress }
+  fresh = with_fresh_readings(edit dialog, job, @progress, given)
+  self = Session(fresh, propose_plan(fresh))
 }
 
 // Shows the job's plan and returns it, unless there is none or the blender declines its bleed-down.
@@ -211,6 +213,11 @@ fn propose_plan(job: Job) -> Plan? {
   // Only a no withholds a plan that there is.
   claim if succeeds {
     (result is none) == (make_plan failed _ or confirm returned false)
+  }
+
+  // It has a bleed-down exactly when the blender said yes to one.
+  claim if succeeds {
+    (result is some(plan) and plan.bleed() > 0) == confirm returned true
   }
 
   // Plan or no plan, a warning comes first exactly when the cylinder is overfilled.
