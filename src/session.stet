@@ -1,12 +1,11 @@
 // One sitting at the console.
-import io
 import screen_io { Interrupted }
 import ./command { describe_commands, parse_command }
 import ./dialog { Dialog, confirm, say, say_line }
-import ./entry { Figure, choose_order, enter_analysis, enter_figure, enter_job, with_figure }
-import ./fill_log { Fill }
+import ./entry { Figure, choose_order, enter_figure, enter_job, with_figure }
+import ./fill_log
+import ./logging { enter_fill, save_fill, say_logged }
 import ./job { Job }
-import ./log_text { NotALog }
 import ./panel { Panel }
 import ./plan { Plan, make_plan }
 import ./readings {
@@ -35,8 +34,6 @@ fn Session.new(job: Job, plan: Plan?) -> Session {
 
   Session { job, plan, progress }
 }
-
-type NotLogged { reason: Text, advice: Text }
 
 // Returns whether every write to the log succeeded.
 pub fn run(log: Path, panel: Panel) -> Bool {
@@ -100,10 +97,7 @@ pub fn run(log: Path, panel: Panel) -> Bool {
         session.replan(edit dialog, Job { ..job, order })
       }
       :action(:plan) => session.replan(edit dialog, job)
-      :action(:log) => session.log_fill(edit dialog, log) catch NotLogged(failure) {
-        io.print_error("trimix: the fill wasn't logged: {failure.reason}\n{failure.advice}")
-        is_log_sound = false
-      }
+      :action(:log) => if session.log_fill(edit dialog, log) is :not_saved { is_log_sound = false }
       :action(:new) => session = start_cylinder(edit dialog, job.panel)
       :action(:help) => say(describe_commands(job))
       :action(:quit) => break
@@ -116,56 +110,6 @@ pub fn run(log: Path, panel: Panel) -> Bool {
 fn start_cylinder(edit dialog: Dialog, panel: Panel) -> Session {
   job = enter_job(edit dialog, panel)
   Session(job, propose_plan(job))
-}
-
-fn Session.log_fill(edit self, edit dialog: Dialog, log: Path) {
-  // The plan is kept for another try unless it's in the log, and then it can't be logged again.
-  claim fill_log.append.calls.size <= 1
-  claim before fill_log.append(_, fill) { old @plan == fill.plan }
-  claim if fill_log.append returned _ { @plan is none } else { @plan == old @plan }
-
-  // An analysis that's off target is warned of before it's logged.
-  claim before fill_log.append(_, fill) {
-    if fill.is_off_target() {
-      any say_line(line) returned _ { line.starts_with("WARNING: the analysed mix") }
-    }
-  }
-
-  // The blender is only told that it's logged once it is.
-  claim before say_line(line) {
-    if line == "The fill is logged." { fill_log.append returned _ }
-  }
-
-  plan = @plan else {
-    say_line("There's no plan to log. Type plan to plan again, or new for another cylinder.")
-    return
-  }
-
-  cylinder = dialog.ask("Cylinder's name or serial number:")
-  fill = Fill { plan, cylinder, analysed: enter_analysis(edit dialog), finished: Clock.now() }
-  @progress = :finished
-  if fill.is_off_target() {
-    say_line("WARNING: the analysed mix isn't within {@job.tolerance} of {@job.target}.")
-  }
-
-  fill_log.append(log, fill) catch cause {
-    fail match cause {
-      io.Error(error) => NotLogged {
-        reason: "{error}",
-        advice: "A failing disk may still have kept its row, so look before you log it again.",
-      }
-      NotALog(problem) => NotLogged {
-        reason: "the first row of {log} {problem.describe()}",
-        advice: "Mend that row or move the file away, and then log the fill again.",
-      }
-    }
-  }
-
-  @plan = none
-  say_line("The fill is logged.") catch lost {
-    io.print_error("trimix: the fill is logged")
-    fail lost
-  }
 }
 
 // Enter keeps the figure, unless it's stale. Then it's asked for like any stale reading, as a part
@@ -249,4 +193,38 @@ fn propose_plan(job: Job) -> Plan? {
 
   say(worksheet.describe_steps(plan))
   plan
+}
+
+type LogOutcome = no_plan | logged | not_saved
+
+fn Session.log_fill(edit self, edit dialog: Dialog, log: Path) -> LogOutcome {
+  // The plan is kept for another try unless it's in the log, and then it can't be logged again.
+  claim fill_log.append.calls.size <= 1
+  claim before fill_log.append(_, fill) { old @plan == fill.plan }
+  claim if fill_log.append returned _ { @plan is none } else { @plan == old @plan }
+
+  // An analysis that's off target is warned of before it's logged.
+  claim before fill_log.append(_, fill) {
+    if fill.is_off_target() {
+      any say_line(line) returned _ { line.starts_with("WARNING: the analysed mix") }
+    }
+  }
+
+  // The blender is only told that it's logged once it is.
+  claim before say_line(line) {
+    if line == "The fill is logged." { fill_log.append returned _ }
+  }
+
+  plan = @plan else {
+    say_line("There's no plan to log. Type plan to plan again, or new for another cylinder.")
+    return :no_plan
+  }
+
+  fill = enter_fill(edit dialog, plan)
+  @progress = :finished
+  if not save_fill(log, fill) { return :not_saved }
+
+  @plan = none
+  say_logged()
+  :logged
 }
