@@ -1,5 +1,6 @@
-// The gas in a cylinder, for showing the mix that each step leaves.
-import ./gas { Bar, Mix, Percent, Share }
+// The gas in a cylinder, and the mix that each step of a plan leaves.
+import ./gas { Bar, Mix, Percent, Pressure, Share }
+import ./plan { Plan }
 
 // Partial pressures, in ten-thousandths of a bar. Those are whole numbers, so sums are exact.
 pub data Charge { oxygen: F64, helium: F64, nitrogen: F64 }
@@ -24,3 +25,17 @@ fn Charge.share(self, part: F64) -> Share {
   total = @oxygen + @helium + @nitrogen
   Percent.from_float(part * 100 / total, :half_even) else panic("an empty charge has no mix")
 }
+
+// The mix once the steps that end at or below this reading have been made.
+pub fn mix_at(plan: Plan, gauge: Pressure) -> Mix {
+  var charge = Charge(plan.kept, plan.job.mix)
+  for step in plan.steps {
+    if step.to <= gauge {
+      charge += Charge(step.added(), plan.job.panel.mix_of(step.gas))
+    }
+  }
+
+  charge.mix()
+}
+
+pub fn final_mix(plan: Plan) -> Mix { mix_at(plan, plan.job.fill_pressure) }

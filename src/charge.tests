@@ -1,4 +1,6 @@
-import ./gas { FillPressure, Pressure }
+import ./gas { FillPressure }
+import ./job { Job }
+import ./plan { make_plan }
 
 const air = Mix { oxygen: 21, helium: 0 }
 const pure_helium = Mix { oxygen: 0, helium: 100 }
@@ -27,4 +29,16 @@ test "a blend is the exact average, to the nearest tenth" (
   helium = a.units * a_mix.helium.units + b.units * b_mix.helium.units
   expect oxygen.mul_div(1, total, :half_even) == mix.oxygen.units
   expect helium.mul_div(1, total, :half_even) == mix.helium.units
+}
+
+test "the mix that's shown is within the tolerance" (drawn: Job, is_limited: Bool) {
+  job = if is_limited { drawn } else { drawn.with_full_supplies() }
+  plan = make_plan(Job { ..job, working_pressure: job.fill_pressure }) catch reason {
+    expect reason is :out_of_reach or (is_limited and reason is :short_supplies)
+    return
+  }
+
+  mix = final_mix(plan)
+  expect (mix.oxygen - job.target.oxygen).abs() <= job.tolerance
+  expect (mix.helium - job.target.helium).abs() <= job.tolerance
 }

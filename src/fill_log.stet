@@ -1,12 +1,12 @@
 // The log of finished fills, which is a CSV file with a row for each.
 import io
 import time
+import ./charge { final_mix }
 import ./gas { Bar, Gas, Mix }
 import ./instructions { instructions_for }
 import ./log_text { Cell, header_line, nitrox_column, row_line, with_row }
 import ./oxygen { is_ever_too_rich }
 import ./plan { Plan, tenths_of }
-import ./worksheet { final_mix }
 
 pub data Fill { plan: Plan, cylinder: Text, analysed: Mix?, finished: Moment }
 

@@ -2,8 +2,8 @@
 import ./advice {
   best_order, better_order, least_tolerance, saving_from_supplies, saving_from_tolerance,
 }
-import ./charge { Charge }
-import ./gas { Mix, Pressure, Supply }
+import ./charge { final_mix, mix_at }
+import ./gas { Mix, Supply }
 import ./instructions { Instruction, Work, instructions_for }
 import ./job { Job }
 import ./oxygen { is_bleed_too_rich }
@@ -192,20 +192,6 @@ fn unwanted_gas(work: Work, target: Mix) -> Str? {
     :add(:topup) if target.oxygen + target.helium == 100 => "nitrogen"
     else => none
   }
-}
-
-pub fn final_mix(plan: Plan) -> Mix { mix_at(plan, plan.job.fill_pressure) }
-
-// The mix once the steps that end at or below this reading have been made.
-fn mix_at(plan: Plan, gauge: Pressure) -> Mix {
-  var charge = Charge(plan.kept, plan.job.mix)
-  for step in plan.steps {
-    if step.to <= gauge {
-      charge += Charge(step.added(), plan.job.panel.mix_of(step.gas))
-    }
-  }
-
-  charge.mix()
 }
 
 fn warning(plan: Plan, place: Str) -> Text {

@@ -46,18 +46,6 @@ test "a cylinder that's already right has no steps" {
     == ["There's nothing to add.", "Result: 200.0 bar of 21.0/35.0. Analyse it before use."]
 }
 
-test "the mix that's shown is within the tolerance" (drawn: Job, is_limited: Bool) {
-  job = if is_limited { drawn } else { drawn.with_full_supplies() }
-  plan = make_plan(Job { ..job, working_pressure: job.fill_pressure }) catch reason {
-    expect reason is :out_of_reach or (is_limited and reason is :short_supplies)
-    return
-  }
-
-  mix = final_mix(plan)
-  expect (mix.oxygen - job.target.oxygen).abs() <= job.tolerance
-  expect (mix.helium - job.target.helium).abs() <= job.tolerance
-}
-
 test "a tenth of a bar is a step like any other" {
   expect describe_steps(make_plan(top_up(0, "21/0", "40.3/33.3", 0.3)))[..2] == [
     "1. Add helium to 0.1 bar (+0.1), giving 0.0/100.0",
