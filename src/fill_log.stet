@@ -102,12 +102,14 @@ fn air_and_nitrox(plan: Plan) -> (Bar, Bar) {
   if plan.job.panel.has_nitrox() { (0, topup) } else { (topup, 0) }
 }
 
+// A step's warning of a gas that the target lacks isn't logged.
 fn warnings(fill: Fill) -> Text {
   claim result.starts_with("oxygen above limit") == is_ever_too_rich(fill.plan)
   claim result.ends_with("analysed mix off target") == fill.is_off_target()
 
   var found = List<Text>()
-  if instructions_for(fill.plan).any(each => each.has_warning) { found.push("oxygen above limit") }
+  is_too_rich = instructions_for(fill.plan).any(each => each.warnings.has(:too_much_oxygen))
+  if is_too_rich { found.push("oxygen above limit") }
   if fill.is_off_target() { found.push("analysed mix off target") }
   found.join("; ")
 }

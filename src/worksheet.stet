@@ -3,8 +3,8 @@ import ./advice {
   best_order, better_order, least_tolerance, saving_from_supplies, saving_from_tolerance,
 }
 import ./charge { final_mix, mix_at }
-import ./gas { Mix, Supply }
-import ./instructions { Instruction, Work, instructions_for }
+import ./gas { Supply }
+import ./instructions { Instruction, Warning, instructions_for }
 import ./job { Job }
 import ./oxygen { is_bleed_too_rich }
 import ./panel { Panel }
@@ -60,7 +60,10 @@ pub fn describe_bleed(plan: Plan) -> List<Text> {
   ]
 
   lines.append(describe_savings(plan))
-  if is_bleed_too_rich(plan) { lines.push(warning(plan, "the gas to be bled")) }
+  if is_bleed_too_rich(plan) {
+    lines.push(describe_warning(plan.job, :too_much_oxygen, "the gas to be bled"))
+  }
+
   lines
 }
 
@@ -142,32 +145,29 @@ fn describe_skipped(plan: Plan) -> List<Text> {
     .map(step => "Skipped: {step.skipped} bar of {plan.job.panel.name_of(step.gas)}.")
 }
 
-spec fn nitrogen_in(mix: Mix) -> Int { 1000 - mix.oxygen.units - mix.helium.units }
-
-// The lines that a step has for bringing in what the target lacks.
-spec fn unwanted_lines(job: Job, number: Int, work: Work) -> [Text] {
-  :add(gas) = work else return []
-  added = job.panel.mix_of(gas)
-  adds_helium = added.helium > 0 and job.target.helium == 0
-  adds_nitrogen = nitrogen_in(added) > 0 and nitrogen_in(job.target) == 0
-  helium = "   WARNING: step {number} adds helium, and the target has none."
-  nitrogen = "   WARNING: step {number} adds nitrogen, and the target has none."
-  (if adds_helium { [helium] } else { [] }) + (if adds_nitrogen { [nitrogen] } else { [] })
+// Whether this is the line that a step should have for the warning.
+spec fn is_line_for(warning: Warning, number: Int, line: Text) -> Bool {
+  match warning {
+    :too_much_oxygen => line.starts_with("   WARNING: oxygen is above")
+    :unwanted_helium => line == "   WARNING: step {number} adds helium, and the target has none."
+    :unwanted_nitrogen =>
+      line == "   WARNING: step {number} adds nitrogen, and the target has none."
+  }
 }
 
 fn describe_step(plan: Plan, number: Int, instruction: Instruction) -> List<Text> {
-  // It gives the gas and the pressure to reach, then any oxygen warning, and then any of a gas that
-  // the target lacks.
-  spec rest = if instruction.has_warning { 2 } else { 1 }
-  claim result.size >= rest and result[rest..] == unwanted_lines(plan.job, number, instruction.work)
+  // It gives the gas and the pressure to reach, and then a line for each warning.
+  claim result.size == 1 + instruction.warnings.size
   claim result[0].starts_with(match instruction.work {
     :bleed => "{number}. Bleed down to {instruction.to} bar"
     :add(gas) => "{number}. Add {plan.job.panel.name_of(gas)} to {instruction.to} bar"
   })
 
-  claim if instruction.has_warning { result[1].starts_with("   WARNING: oxygen is above") }
+  claim every index, warning in instruction.warnings {
+    is_line_for(warning, number, result[index + 1])
+  }
 
-  Instruction { work, from, to, has_warning } = instruction
+  Instruction { work, from, to, warnings } = instruction
   line = match work {
     :bleed => "{number}. Bleed down to {to} bar (-{from - to})"
     :add(gas) => {
@@ -176,24 +176,15 @@ fn describe_step(plan: Plan, number: Int, instruction: Instruction) -> List<Text
     }
   }
 
-  var lines: List<Text> = [line]
-  if has_warning { lines.push("   {warning(plan, "step {number}")}") }
-  if unwanted_gas(work, plan.job.target) is some(name) {
-    lines.push("   WARNING: step {number} adds {name}, and the target has none.")
-  }
-
-  lines
+  [line] + warnings.map(warning => "   {describe_warning(plan.job, warning, "step {number}")}")
 }
 
-// Names the gas that the work brings in, if the target has none of it.
-fn unwanted_gas(work: Work, target: Mix) -> Str? {
-  match work {
-    :add(:helium) if target.helium == 0 => "helium"
-    :add(:topup) if target.oxygen + target.helium == 100 => "nitrogen"
-    else => none
+// `place` is a step, or the gas to be bled.
+fn describe_warning(job: Job, warning: Warning, place: Str) -> Text {
+  match warning {
+    :too_much_oxygen =>
+      "WARNING: oxygen is above the equipment's {job.oxygen_limit}% limit in {place}."
+    :unwanted_helium => "WARNING: {place} adds helium, and the target has none."
+    :unwanted_nitrogen => "WARNING: {place} adds nitrogen, and the target has none."
   }
-}
-
-fn warning(plan: Plan, place: Str) -> Text {
-  "WARNING: oxygen is above the equipment's {plan.job.oxygen_limit}% limit in {place}."
 }

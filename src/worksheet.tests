@@ -1,5 +1,5 @@
 import ./blender { follow, from_tenths, gas_names }
-import ./gas { Percent, SkipPressure }
+import ./gas { Mix, Percent, SkipPressure }
 import ./job { Order }
 import ./panel { Panel }
 import ./plan { make_plan }
