@@ -29,32 +29,80 @@ pub fn row_line(cells: [Cell]) -> Text { csv_line(cells.map(((_, value)) => valu
 
 // Returns the log with these cells as its next row, each under its own name.
 pub fn with_row(contents: [u8], cells: [Cell]) -> List<u8> {
-  log = from_first_row(contents)
-
-  // The log is new, or its header was torn.
-  if header_line(cells).bytes.strip_prefix(log) is some(rest) {
+  if rest_of_header(contents, cells) is some(rest) {
     return concat([contents, rest, row_line(cells)])
   }
 
-  var (columns, header_size) = read_header(log)
-  is_older_log = not columns.has(nitrox_column)
-  if is_older_log { columns.push(nitrox_column) }
-  for (name, _) in cells {
-    if not columns.has(name) { fail why_not_found(name, log[..header_size]) }
-  }
-
-  values = columns.map(column => Text(cells.first_where(((name, _)) => name == column)?.1 else ""))
-  rows = log[header_size..]
-  line_end = line_end_for(rows)
-  concat([
-    contents[..contents.size - rows.size],
-    if is_older_log { ",{nitrox_column}" } else { "" },
-    rows,
-    end_of_last_row(rows, line_end),
-    csv_line(values).trim_suffix("\n"),
-    line_end,
-  ])
+  var log = read_log(contents)
+  log.add_column_if_missing(nitrox_column)
+  log.check_columns(cells)
+  log.close_last_row()
+  log.add_row(cells)
+  log.bytes()
 }
+
+// Returns what's missing from the console's own header, if the log is new or that header was torn.
+fn rest_of_header(contents: [u8], cells: [Cell]) -> List<u8>? {
+  copy try header_line(cells).bytes.strip_prefix(from_first_row(contents))
+}
+
+// A log that has a first row. The last four fields are its bytes, in order.
+type LogFile {
+  columns: List<Text>,
+  lead: [u8],  // Byte-order marks and blank lines.
+  header: List<u8>,
+  rows: [u8],  // These start with the header's line end.
+  added: Text = "",
+}
+
+fn read_log(contents: [u8]) -> LogFile {
+  log = from_first_row(contents)
+  (columns, header_size) = read_header(log)
+  LogFile {
+    columns,
+    lead: contents[..contents.size - log.size],
+    header: log[..header_size],
+    rows: log[header_size..],
+  }
+}
+
+fn LogFile.add_column_if_missing(edit self, name: Str) {
+  if @columns.has(name) { return }
+  @columns.push(name)
+  @header.extend(",{name}")
+}
+
+fn LogFile.check_columns(self, cells: [Cell]) {
+  for (name, _) in cells {
+    if not @columns.has(name) { fail why_not_found(name, @header) }
+  }
+}
+
+// Adds what the last row still needs, or a reader would take the next row for part of it.
+fn LogFile.close_last_row(edit self) {
+  var place = Place.cell_start
+  for byte in @rows { place = place_after(place, byte) }
+  line_end = @line_end()
+  if place is :quoted {
+    @added.add("\"{line_end}")
+  } else if not @rows.ends_with("\n") and not @rows.ends_with(line_end) {
+    @added.add(line_end)
+  }
+}
+
+// A column of the blender's own is left empty.
+fn LogFile.add_row(edit self, cells: [Cell]) {
+  values = @columns.map(column => Text(cells.first_where(((name, _)) => name == column)?.1 else ""))
+  @added.add("{csv_line(values).trim_suffix("\n")}{@line_end()}")
+}
+
+// A new row ends in LF, unless the header ends in CR alone.
+fn LogFile.line_end(self) -> Text {
+  after_header = @rows[..@rows.skip(0, line_ends)]
+  if after_header.is_empty() or after_header.has('\n') { "\n" } else { "\r" }
+}
+
+fn LogFile.bytes(self) -> List<u8> { concat([@lead, @header, @rows, @added]) }
 
 // Leaves out any byte-order marks and blank lines at the start.
 fn from_first_row(contents: [u8]) -> [u8] {
@@ -114,20 +162,6 @@ fn why_not_found(name: Str, header: [u8]) -> NotALog {
   } else {
     :missing(name)
   }
-}
-
-// A new row ends in LF, unless the header, which these rows follow, ends in CR alone.
-fn line_end_for(rows: [u8]) -> Str {
-  after_header = rows[..rows.skip(0, line_ends)]
-  if after_header.is_empty() or after_header.has('\n') { "\n" } else { "\r" }
-}
-
-// Returns what the last row still needs, or a reader would take the next row for part of it.
-fn end_of_last_row(rows: [u8], line_end: Str) -> Text {
-  var place = Place.cell_start
-  for byte in rows { place = place_after(place, byte) }
-  if place is :quoted { return "\"{line_end}" }
-  if rows.ends_with("\n") or rows.ends_with(line_end) { "" } else { line_end }
 }
 
 fn csv_line(cells: [Text]) -> Text {
