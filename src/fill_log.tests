@@ -6,12 +6,37 @@ import ./log_text { NotALog }
 import ./plan { make_plan }
 import ./samples { old_header, top_up, with_nitrox }
 
+with Fs, Disk, FileInfo, FileControl = FakeDisk.new()
+
 fn fill_of(job: Job, cylinder: Str, analysed: Mix?) -> Fill {
   Fill { plan: make_plan(job), cylinder, analysed, finished: Moment.epoch() }
 }
 
-test "the log has one header, and a row for each fill"
-    with Fs, Disk, FileInfo, FileControl = FakeDisk.new() {
+fn small_fill(cylinder: Str) -> Fill { fill_of(top_up(8, "21/35", "18/45", 20), cylinder, none) }
+
+// Starts the log with this fill, and returns the names in its header and the values in its row.
+fn start_log(fill: Fill) -> (List<Text>, List<Text>) {
+  append("log", fill)
+  [names, values] = csv.rows(io.read_text("log"), ',') else panic("a header and a row")
+  (names, values)
+}
+
+// The same, but it returns the two lines as they're written.
+fn start_log_as_lines(fill: Fill) -> (Text, Text) {
+  append("log", fill)
+  [header, row] = io.read_text("log").lines().map(line => "{line}\n") else panic("two lines")
+  (header, row)
+}
+
+// Returns the values in these columns of the log's last row, as a reader finds them by name.
+fn last_values(names: [Text]) -> List<Text> {
+  rows = csv.rows(io.read_text("log"), ',')
+  row = rows[rows.size - 1]
+  expect row.size == rows[0].size
+  names.map(name => row[rows[0].find(name) else panic("no such column")])
+}
+
+test "the log has one header, and a row for each fill" {
   trimix = Job { ..top_up(80, "21/35", "18/45", 230), working_pressure: 232 }
   append("log", fill_of(Job { ..trimix, order: :oxygen_topup_helium }, "Twin 12", none))
   append("log", fill_of(top_up(150, "50/0", "32/0", 200), "=Ann, stage", parse_mix("33/0")))
@@ -43,11 +68,9 @@ test "a warning in a step or in the bleed-down is logged" {
   expect warnings(fill_of(job, "", none)) == "oxygen above limit"
 }
 
-test "a row that was torn at any byte doesn't take the next fill with it"
-    with Fs, Disk, FileInfo, FileControl = FakeDisk.new() {
+test "a row that was torn at any byte doesn't take the next fill with it" {
   job = top_up(80, "21/35", "18/45", 232)
-  append("log", fill_of(job, "A", none))
-  [header, first] = csv.rows(io.read_text("log"), ',') else panic("a header and a row")
+  (header, first) = start_log(fill_of(job, "A", none))
   start = Fs.files["log"].size
 
   append("log", fill_of(job, each("B", `Bo's 7" stage`, "=B", "B\nC"), none))
@@ -96,11 +119,9 @@ fn last_row(text: Str) -> Text {
   last
 }
 
-test "whatever follows the header, a fill is the next row and the rest is kept" (pieces: Pieces)
-    with Fs, Disk, FileInfo, FileControl = FakeDisk.new() {
-  fill = fill_of(top_up(8, "21/35", "18/45", 20), "A", none)
-  append("log", fill)
-  [header, row] = io.read_text("log").lines().map(line => "{line}\n") else panic("two lines")
+test "whatever follows the header, a fill is the next row and the rest is kept" (pieces: Pieces) {
+  fill = small_fill("A")
+  (header, row) = start_log_as_lines(fill)
   before = header + pieces.map(piece => piece.text).join("")
   io.save("log", before)
 
@@ -113,14 +134,6 @@ test "whatever follows the header, a fill is the next row and the rest is kept" 
   expect csv.rows(after, ',') == earlier_rows + csv.rows(row, ',')
 }
 
-// Returns the values in these columns of the log's last row, as a reader finds them by name.
-fn last_values(names: [Text]) -> List<Text> {
-  rows = csv.rows(io.read_text("log"), ',')
-  row = rows[rows.size - 1]
-  expect row.size == rows[0].size
-  names.map(name => row[rows[0].find(name) else panic("no such column")])
-}
-
 type Column = Int where 0 <= it <= 20
 type ColumnEdit = add(Column) | move(from: Column, to: Column) | remove(Column)
 type ColumnEdits = List<ColumnEdit> where it.size <= 4
@@ -128,10 +141,9 @@ type ColumnEdits = List<ColumnEdit> where it.size <= 4
 test "however the columns are edited, each value is under its own name or nothing is written" (
   edits: ColumnEdits,
   is_from_excel: Bool,
-) with Fs, Disk, FileInfo, FileControl = FakeDisk.new() {
+) {
   fill = fill_of(with_nitrox(top_up(15, "50/10", "32/20", 20), 25), "A", parse_mix("33/19"))
-  append("log", fill)
-  [names, values] = csv.rows(io.read_text("log"), ',') else panic("a header and a row")
+  (names, values) = start_log(fill)
 
   var columns = copy names
   for index, change in edits {
@@ -171,10 +183,9 @@ test "a log that has every column gets the fill under them, however it's written
   is_older: Bool,
   likes_quotes: Bool,
   has_last_end: Bool,
-) with Fs, Disk, FileInfo, FileControl = FakeDisk.new() {
+) {
   fill = fill_of(with_nitrox(top_up(15, "50/10", "32/20", 20), 25), "A", parse_mix("32.1/19.9"))
-  append("new", fill)
-  [names, values] = csv.rows(io.read_text("new"), ',') else panic("a header and a row")
+  (names, values) = start_log(fill)
 
   var header = names.map(name => written(name, likes_quotes))
   var earlier = values.map(value => written(value, likes_quotes))
@@ -205,8 +216,7 @@ test "a log that has every column gets the fill under them, however it's written
   }
 }
 
-test "the top-up gas is logged as air or as nitrox, and never as both"
-    with Fs, Disk, FileInfo, FileControl = FakeDisk.new() {
+test "the top-up gas is logged as air or as nitrox, and never as both" {
   names: List<Text> = ["air_bar", "nitrox_bar", "order"]
   append("log", fill_of(top_up(60, "21/0", "21/0", 232), "A", none))
   expect last_values(names) == ["172.0", "0.0", "helium, oxygen, air"]
@@ -214,11 +224,9 @@ test "the top-up gas is logged as air or as nitrox, and never as both"
   expect last_values(names) == ["0.0", "172.0", "helium, oxygen, 21.1% nitrox"]
 }
 
-test "an older log gets the nitrox column once, and keeps every other byte"
-    with Fs, Disk, FileInfo, FileControl = FakeDisk.new() {
+test "an older log gets the nitrox column once, and keeps every other byte" {
   fill = fill_of(with_nitrox(top_up(5, "32/0", "32/0", 20), 32), "A", none)
-  append("new", fill)
-  row = "{io.read_text("new").lines()[1]}\n"
+  (_, row) = start_log_as_lines(fill)
 
   // The blender's own column may have a line break, or a Latin-1 byte, in its name.
   start = each("", "\u{feff}", "\u{feff}\r\n\n")
@@ -238,21 +246,18 @@ test "an older log gets the nitrox column once, and keeps every other byte"
     == concat([start, old_header, own_column, ",nitrox_bar", rest, mend, added.repeat(2)])
 }
 
-test "a log that lacks another column too is left alone"
-    with Fs, Disk, FileInfo, FileControl = FakeDisk.new() {
+test "a log that lacks another column too is left alone" {
   before = "{old_header.replace("air_bar,", "")}\n"
   io.save("log", before)
-  fill = fill_of(top_up(8, "21/35", "18/45", 20), "A", none)
+  fill = small_fill("A")
   expect append("log", fill) fails NotALog.missing("air_bar")
   expect io.read_text("log") == before
 }
 
-test "a log that's blank, or whose first write was torn at any byte, gets a whole header"
-    with Fs, Disk, FileInfo, FileControl = FakeDisk.new() {
-  fill = fill_of(top_up(8, "21/35", "18/45", 20), "A", none)
-  append("log", fill)
+test "a log that's blank, or whose first write was torn at any byte, gets a whole header" {
+  fill = small_fill("A")
+  (names, values) = start_log(fill)
   whole = io.read_text("log")
-  [names, values] = csv.rows(whole, ',') else panic("a header and a row")
 
   blank = each("", "\n", "\u{feff}", "\u{feff}\r\n")
   for size in 0..whole.size {
@@ -262,21 +267,18 @@ test "a log that's blank, or whose first write was torn at any byte, gets a whol
   }
 }
 
-test "a write that can't be synced or taken back doesn't cost the next fill"
-    with Fs, Disk, FileInfo, FileControl = FakeDisk.new() {
-  job = top_up(8, "21/35", "18/45", 20)
+test "a write that can't be synced or taken back doesn't cost the next fill" {
   Fs.failing_changes = [each(0..8), 0]  // Two changes in a row fail.
-  append("log", fill_of(job, "A", none)) catch io.Error(_) {}
+  append("log", small_fill("A")) catch io.Error(_) {}
 
   Fs.failing_changes = []
-  append("log", fill_of(job, "B", none))
+  append("log", small_fill("B"))
   Disk.restart(each(0..4))
   expect io.read_text("log").contains(",B,")
 }
 
-test "a carriage return in a cylinder's name becomes a space"
-    with Fs, Disk, FileInfo, FileControl = FakeDisk.new() {
-  append("log", fill_of(top_up(8, "21/35", "18/45", 20), "Twin\r12", none))
+test "a carriage return in a cylinder's name becomes a space" {
+  append("log", small_fill("Twin\r12"))
   expect last_values(["cylinder"]) == ["Twin 12"]
 }
 
