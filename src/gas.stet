@@ -49,32 +49,31 @@ pub table BadEntry | message: Str {
   mix_total        | "Oxygen and helium can't add up to more than 100%."
 }
 
+// Reads a whole number of tenths, which `in_range` has to accept.
+fn parse_tenths<D: Decimal, T: Plain>(text: Str, problem: BadEntry, in_range: fn(D) -> T?) -> T {
+  number = D.read(text.trim()) else fail problem
+  in_range(number) else fail problem
+}
+
 pub fn parse_pressure(text: Str) -> Pressure {
-  bar = Bar.read(text.trim()) else fail BadEntry.pressure
-  Pressure.of(bar) else fail BadEntry.pressure
+  parse_tenths<Bar, Pressure>(text, :pressure, Pressure.of)
 }
 
 pub fn parse_fill_pressure(text: Str) -> FillPressure {
-  bar = Bar.read(text.trim()) else fail BadEntry.fill_pressure
-  FillPressure.of(bar) else fail BadEntry.fill_pressure
+  parse_tenths<Bar, FillPressure>(text, :fill_pressure, FillPressure.of)
 }
 
-pub fn parse_share(text: Str) -> Share {
-  percent = Percent.read(text.trim()) else fail BadEntry.share
-  Share.of(percent) else fail BadEntry.share
+pub fn parse_skip(text: Str) -> SkipPressure {
+  parse_tenths<Bar, SkipPressure>(text, :skip, SkipPressure.of)
 }
+
+pub fn parse_share(text: Str) -> Share { parse_tenths<Percent, Share>(text, :share, Share.of) }
 
 pub fn parse_topup(text: Str) -> TopupShare {
-  percent = Percent.read(text.trim()) else fail BadEntry.topup
-  TopupShare.of(percent) else fail BadEntry.topup
+  parse_tenths<Percent, TopupShare>(text, :topup, TopupShare.of)
 }
 
 pub fn parse_supply(text: Str) -> Supply { Supply.read(text.trim()) else fail BadEntry.supply }
-
-pub fn parse_skip(text: Str) -> SkipPressure {
-  bar = Bar.read(text.trim()) else fail BadEntry.skip
-  SkipPressure.of(bar) else fail BadEntry.skip
-}
 
 // A lone number isn't taken as nitrox, since the blender may have meant to give the helium next.
 pub fn parse_mix(text: Str) -> Mix {
