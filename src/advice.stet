@@ -45,7 +45,7 @@ pub fn better_order(plan: Plan) -> Suggestion? {
   proof full_supplies_bleed_least(plan.job, best_order(plan.job)?.order else plan.job.order)
 
   // The order only matters to a supply, so this saves six searches.
-  if not plan.job.panel.has_limits() { return none }
+  if plan.job.panel.has_full_supplies() { return none }
 
   best = try best_order(plan.job)
   if best.bleed < plan.bleed() { best } else { none }
@@ -57,7 +57,7 @@ pub fn saving_from_supplies(plan: Plan) -> Bar {
   claim smallest_bleed(plan.job.with_full_supplies()) is some(bleed)
     and result == plan.bleed() - bleed
 
-  if not plan.job.panel.has_limits() { return 0 }
+  if plan.job.panel.has_full_supplies() { return 0 }
 
   proof full_supplies_bleed_least(plan.job, plan.job.order)
   bleed =

@@ -31,10 +31,10 @@ test "a blend is the exact average, to the nearest tenth" (
   expect helium.mul_div(1, total, :half_even) == mix.helium.units
 }
 
-test "the mix that's shown is within the tolerance" (drawn: Job, is_limited: Bool) {
-  job = if is_limited { drawn } else { drawn.with_full_supplies() }
+test "the mix that's shown is within the tolerance" (drawn: Job, keeps_supplies: Bool) {
+  job = if keeps_supplies { drawn } else { drawn.with_full_supplies() }
   plan = make_plan(Job { ..job, working_pressure: job.fill_pressure }) catch reason {
-    expect reason is :out_of_reach or (is_limited and reason is :short_supplies)
+    expect reason is :out_of_reach or (keeps_supplies and reason is :short_supplies)
     return
   }
 

@@ -37,5 +37,5 @@ pub fn Job.with_full_supplies(self) -> Job {
   claim result.panel.topup == @panel.topup and result.panel.skip == @panel.skip
   claim Job { ..result, panel: @panel } == self
 
-  Job { ..self, panel: @panel.without_limits() }
+  Job { ..self, panel: @panel.with_full_supplies() }
 }

@@ -1,4 +1,5 @@
-// The gases on the blender's panel, which stay the same from one cylinder to the next.
+// The figures that stay the same from one cylinder to the next: the blender's gases, their
+// supplies, and the size of step that they'd rather skip.
 import ./gas { Gas, Mix, SkipPressure, Supply, TopupShare }
 
 pub const oxygen_in_air: TopupShare = 21
@@ -30,9 +31,10 @@ pub fn Panel.supply_of(self, gas: Gas) -> Supply {
   }
 }
 
-pub fn Panel.without_limits(self) -> Panel { Panel { topup: @topup, skip: @skip } }
+// The same panel, with every supply at `any`.
+pub fn Panel.with_full_supplies(self) -> Panel { Panel { topup: @topup, skip: @skip } }
 
-pub fn Panel.has_limits(self) -> Bool { self != @without_limits() }
+pub fn Panel.has_full_supplies(self) -> Bool { self == @with_full_supplies() }
 
 pub fn Panel.has_nitrox(self) -> Bool { @topup != oxygen_in_air }
 

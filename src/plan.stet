@@ -100,7 +100,8 @@ pub fn make_plan(job: Job) -> Plan {
 
   if job.fill_pressure > job.working_pressure { fail NoPlan.above_working_pressure }
   closest = find_recipe(job) else {
-    is_short = job.panel.has_limits() and find_recipe(job.with_full_supplies()) is not none
+    is_short =
+      not job.panel.has_full_supplies() and find_recipe(job.with_full_supplies()) is not none
     fail if is_short { NoPlan.short_supplies } else { NoPlan.out_of_reach }
   }
 

@@ -73,8 +73,8 @@ test "each supply holds at every pressure, in every order" {
   for helium in supplies {
     for oxygen in supplies {
       for bank in supplies {
-        limited = Job { ..job, panel: Panel { topup: 32, helium, oxygen, bank } }
-        expect find_recipe(limited) == best_recipe(limited)
+        supplied = Job { ..job, panel: Panel { topup: 32, helium, oxygen, bank } }
+        expect find_recipe(supplied) == best_recipe(supplied)
       }
     }
   }

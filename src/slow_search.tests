@@ -39,8 +39,8 @@ pub fn SmallJob.job(self) -> Job {
   }
 }
 
-fn supply_of(limit: Tenths?) -> Supply {
-  if limit is some(tenths) { :up_to(Bar.units(tenths)) } else { :unlimited }
+fn supply_of(highest: Tenths?) -> Supply {
+  if highest is some(tenths) { :up_to(Bar.units(tenths)) } else { :unlimited }
 }
 
 // Returns how far the oxygen and the helium are from the target, times the pressure.

@@ -17,7 +17,7 @@ pub fn describe_job(job: Job) -> List<Text> {
     "Order:    {job.order.name_on(job.panel)}, with an oxygen limit of {job.oxygen_limit}%",
   ]
 
-  if job.panel.has_limits() {
+  if not job.panel.has_full_supplies() {
     Panel { helium, oxygen, bank, .. } = job.panel
     lines.push("Supplies: helium {in_bar(helium)}, oxygen {in_bar(oxygen)}, bank {in_bar(bank)}")
   }

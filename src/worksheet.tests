@@ -256,8 +256,8 @@ test "the advice is right for short, middling and full supplies, in every order"
   for helium in supplies {
     for oxygen in supplies {
       for bank in supplies {
-        limited = Job { ..job, panel: Panel { topup: 32, helium, oxygen, bank } }
-        expect advice_for(limited) == model_advice(limited)
+        supplied = Job { ..job, panel: Panel { topup: 32, helium, oxygen, bank } }
+        expect advice_for(supplied) == model_advice(supplied)
       }
     }
   }
