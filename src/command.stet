@@ -14,6 +14,11 @@ pub table Action | purpose: Str {
 
 pub type Command = set(figure: Figure, value: Text) | ask(Figure) | action(Action)
 
+// The figure that the command itself has a value for.
+pub fn Command.given_figure(self) -> Figure? {
+  if self is :set(figure, _) { figure } else { none }
+}
+
 pub fn parse_command(line: Str) -> Command? {
   (word, value) = line.trim().cut(' ')
   name = word.lower_ascii()

@@ -9,7 +9,7 @@ import ./job { Job }
 // to a bleed-down, the gas may or may not be gone.
 pub type Progress = as_entered | bleeding(from: Pressure, to: Pressure) | finished
 
-pub table is_stale(progress: Progress, figure: Figure) -> Bool {
+table is_stale(progress: Progress, figure: Figure) -> Bool {
   :bleeding(_, _) | :pressure         => true
   :finished       | :pressure or :mix => true
   _               | _                 => false
@@ -43,6 +43,13 @@ pub fn with_fresh_readings(
   }
 
   fresh
+}
+
+// Asks for one figure, with its value as the default. A stale one may not have a default, so it's
+// left for `with_fresh_readings`.
+pub fn ask_unless_stale(edit dialog: Dialog, job: Job, progress: Progress, figure: Figure) -> Job {
+  if is_stale(progress, figure) { return job }
+  enter_figure(edit dialog, job, figure, default: figure.value_in(job))
 }
 
 // The rest is for claims about a sitting. It goes by what the blender was asked and answered, and

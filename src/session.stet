@@ -2,15 +2,15 @@
 import screen_io { Interrupted }
 import ./command { describe_commands, parse_command }
 import ./dialog { Dialog, confirm, say, say_line }
-import ./entry { Figure, choose_order, enter_figure, enter_job, with_figure }
+import ./entry { Figure, choose_order, enter_job, with_figure }
 import ./fill_log
 import ./logging { enter_fill, save_fill, say_logged }
 import ./job { Job }
 import ./panel { Panel }
 import ./plan { Plan, make_plan }
 import ./readings {
-  Progress, asks_for_stale_reading, has_latest_pressure_and_mix, has_pressure_and_mix_since_fill,
-  has_pressure_since_bleed_down, is_stale, with_fresh_readings,
+  Progress, ask_unless_stale, asks_for_stale_reading, has_latest_pressure_and_mix,
+  has_pressure_and_mix_since_fill, has_pressure_since_bleed_down, with_fresh_readings,
 }
 import ./worksheet
 
@@ -81,27 +81,32 @@ pub fn run(log: Path, panel: Panel) -> Bool {
       continue
     }
 
+    // A command that goes on to a replan gives the job to plan.
     job = session.job
-    match command {
-      :set(figure, text) => {
-        changed = with_figure(job, figure, text) catch problem {
-          say_line("{problem.message} Nothing was changed.")
-          continue
-        }
-
-        session.replan(edit dialog, changed, given: figure)
+    changed = match command {
+      :set(figure, text) => with_figure(job, figure, text) catch problem {
+        say_line("{problem.message} Nothing was changed.")
+        continue
       }
-      :ask(figure) => session.ask_and_replan(edit dialog, figure)
-      :action(:order) => {
-        order = choose_order(job.order, job.panel)
-        session.replan(edit dialog, Job { ..job, order })
+      :ask(figure) => ask_unless_stale(edit dialog, job, session.progress, figure)
+      :action(:order) => Job { ..job, order: choose_order(job.order, job.panel) }
+      :action(:plan) => job
+      :action(:log) => {
+        if session.log_fill(edit dialog, log) is :not_saved { is_log_sound = false }
+        continue
       }
-      :action(:plan) => session.replan(edit dialog, job)
-      :action(:log) => if session.log_fill(edit dialog, log) is :not_saved { is_log_sound = false }
-      :action(:new) => session = start_cylinder(edit dialog, job.panel)
-      :action(:help) => say(describe_commands(job))
+      :action(:new) => {
+        session = start_cylinder(edit dialog, job.panel)
+        continue
+      }
+      :action(:help) => {
+        say(describe_commands(job))
+        continue
+      }
       :action(:quit) => break
     }
+
+    session.replan(edit dialog, changed, given: command.given_figure())
   }
 
   is_log_sound
@@ -112,20 +117,8 @@ fn start_cylinder(edit dialog: Dialog, panel: Panel) -> Session {
   Session(job, propose_plan(job))
 }
 
-// Enter keeps the figure, unless it's stale. Then it's asked for like any stale reading, as a part
-// of the replan.
-fn Session.ask_and_replan(edit self, edit dialog: Dialog, figure: Figure) {
-  job = if is_stale(@progress, figure) {
-    @job
-  } else {
-    enter_figure(edit dialog, @job, figure, default: figure.value_in(@job))
-  }
-
-  @replan(edit dialog, job)
-}
-
 // `given` is a figure that the command has just set.
-fn Session.replan(edit self, edit dialog: Dialog, job: Job, given: Figure? = none) {
+fn Session.replan(edit self, edit dialog: Dialog, job: Job, given: Figure?) {
   fresh = with_fresh_readings(edit dialog, job, @progress, given)
   self = Session(fresh, propose_plan(fresh))
 }
