@@ -60,12 +60,14 @@ pub spec fn has_pressure_since_bleed_down() -> Bool {
   after confirm returned true { parse_pressure returned _ }
 }
 
+pub spec fn has_pressure_and_mix() -> Bool {
+  parse_pressure returned _ and entry.parse_measured_mix returned _
+}
+
 // Whether both have been given since the last finished fill, saved or not. The analysis is the last
 // of `log`'s questions.
 pub spec fn has_pressure_and_mix_since_fill() -> Bool {
-  after enter_analysis returned _ {
-    parse_pressure returned _ and entry.parse_measured_mix returned _
-  }
+  after enter_analysis returned _ { has_pressure_and_mix() }
 }
 
 // Whether each reading of the pressure or the mix was either the job's, or was followed by another.
@@ -74,6 +76,19 @@ pub spec fn has_latest_pressure_and_mix(job: Job) -> Bool {
     and (after entry.parse_measured_mix returned mix {
       mix == job.mix or entry.parse_measured_mix returned _
     })
+}
+
+// Whether the job has the latest readings, and the earlier job's where none has been given.
+pub spec fn is_updated_from(earlier: Job, job: Job) -> Bool {
+  has_latest_pressure_and_mix(job)
+    and (parse_pressure returned _ or job.pressure == earlier.pressure)
+    and (entry.parse_measured_mix returned _ or job.mix == earlier.mix)
+}
+
+// Whether each stale reading has been answered, unless a command had already `given` it.
+pub spec fn has_stale_readings_answered(progress: Progress, given: Figure?) -> Bool {
+  (if is_stale(progress, :pressure) and given != :pressure { parse_pressure returned _ })
+    and (if is_stale(progress, :mix) and given != :mix { entry.parse_measured_mix returned _ })
 }
 
 // Whether the default for this question could be a stale reading.

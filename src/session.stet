@@ -4,13 +4,14 @@ import ./command { describe_commands, parse_command }
 import ./dialog { Dialog, confirm, say, say_line }
 import ./entry { Figure, choose_order, enter_job, with_figure }
 import ./fill_log
-import ./logging { enter_fill, save_fill, say_logged }
 import ./job { Job }
+import ./logging { enter_fill, save_fill, say_logged }
 import ./panel { Panel }
 import ./plan { Plan, make_plan }
 import ./readings {
   Progress, ask_unless_stale, asks_for_stale_reading, has_latest_pressure_and_mix,
-  has_pressure_and_mix_since_fill, has_pressure_since_bleed_down, with_fresh_readings,
+  has_pressure_and_mix, has_pressure_and_mix_since_fill, has_pressure_since_bleed_down,
+  has_stale_readings_answered, is_updated_from, with_fresh_readings,
 }
 import ./worksheet
 
@@ -81,7 +82,7 @@ pub fn run(log: Path, panel: Panel) -> Bool {
       continue
     }
 
-    // A command that goes on to a replan gives the job to plan.
+    // Each arm gives the job to replan, or is done with its command.
     job = session.job
     changed = match command {
       :set(figure, text) => with_figure(job, figure, text) catch problem {
@@ -107,18 +108,35 @@ pub fn run(log: Path, panel: Panel) -> Bool {
     }
 
     session.replan(edit dialog, changed, given: command.given_figure())
+
+    // Without this step, the search for its invariant's proof only sometimes ends in time.
+    prove if session.progress is :as_entered { has_pressure_since_bleed_down() }
   }
 
   is_log_sound
 }
 
 fn start_cylinder(edit dialog: Dialog, panel: Panel) -> Session {
+  claim if succeeds {
+    has_pressure_and_mix() and has_latest_pressure_and_mix(result.job)
+  }
+
+  claim if succeeds {
+    (result.progress is :bleeding(_, _)) == confirm returned true
+  }
+
   job = enter_job(edit dialog, panel)
   Session(job, propose_plan(job))
 }
 
 // `given` is a figure that the command has just set.
 fn Session.replan(edit self, edit dialog: Dialog, job: Job, given: Figure?) {
+  claim if succeeds {
+    has_stale_readings_answered(old @progress, given) and is_updated_from(job, @job)
+  }
+
+  claim if succeeds { (@progress is :bleeding(_, _)) == confirm returned true }
+
   fresh = with_fresh_readings(edit dialog, job, @progress, given)
   self = Session(fresh, propose_plan(fresh))
 }
