@@ -22,7 +22,7 @@ pub table Figure | question: Str {
   skip           | "Skip additions below (bar)"
 }
 
-// Asks for all of a cylinder's figures, which leaves only the panel's.
+// Asks for each of the job's figures, apart from the panel's.
 pub fn enter_job(edit dialog: Dialog, panel: Panel) -> Job {
   claim if succeeds {
     last parse_pressure returned reading and reading == result.pressure
